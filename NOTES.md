@@ -1,0 +1,24 @@
+# Notes
+
+## Open questions about the spec
+- **Does the gap limit also apply inside a section?** We assume so. Two neighboring points that are
+  further apart than the limit leave the seabed between them unsurveyed, as two sections do.
+- **What if a section is narrower than the design?** We extend nothing. A volume is claimed only at
+  the offsets that both neighboring sections cover, and the rest is reported as unsurveyed.
+- **What shape is a fill layer?** We take it to be a level band between two heights. The lowest has
+  no bottom and the highest has no top, so material to remove always belongs to a layer too.
+- **Is a total rounded, or are its layers?** We round each layer's running volume, and a total is the
+  sum of its layers. Rounding the total and sharing it out could make a layer's running volume fall.
+  The price is that a total may be off by half a cubic meter for each layer.
+- **Where does the site begin and end along the shore?** The spec doesn't say, so the survey runs from
+  its first section to its last. The shore beyond them isn't reported as unsurveyed.
+
+## Rules that must always hold
+1. Material to remove never cancels material to add, within a section or between sections.
+2. No volume is claimed across a gap wider than the agreed limit.
+3. Every part of the design between my first and last sections is either measured or reported to me
+   as unsurveyed, and never both.
+4. The layers' whole cubic meters add up exactly to each total that I'm given.
+5. A layer's volume is the average of its areas in two neighboring sections times the distance
+   between them, and rounding doesn't build up, however many sections I send.
+6. A line that's refused changes nothing in my survey, and nor does anyone else's survey.
