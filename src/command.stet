@@ -1,0 +1,34 @@
+// Parses a line into a command, and checks everything about it that doesn't depend on the session.
+import ./profile { Height, Meters, Offset, Point, Profile }
+import ./refusal { Refusal }
+
+pub type Command = design(Profile) | end
+
+pub fn parse(line: Str) -> Command {
+  words = line.words().list()
+  name = words.first() else fail Refusal.unknown_command
+  arguments = words[1..]
+  match name {
+    "DESIGN" => :design(parse_profile(arguments))
+    "END" => if arguments.is_empty() { :end } else { fail Refusal.bad_arguments }
+    else => fail Refusal.unknown_command
+  }
+}
+
+fn parse_profile(words: [Str]) -> Profile { Profile.new(words.map(word => parse_point(word))) }
+
+fn parse_point(word: Str) -> Point {
+  (offset, rest) = word.cut(',')
+  height = rest else fail Refusal.bad_point
+  Point { offset: parse_offset(offset), height: parse_height(height) }
+}
+
+fn parse_offset(word: Str) -> Offset {
+  Offset.of(parse_meters(word)) else fail Refusal.out_of_range
+}
+
+fn parse_height(word: Str) -> Height {
+  Height.of(parse_meters(word)) else fail Refusal.out_of_range
+}
+
+fn parse_meters(word: Str) -> Meters { Meters.read(word) else fail Refusal.bad_number }

@@ -1,0 +1,28 @@
+test "a design is a list of points, and may have a vertical step" {
+  :design(design) = parse("DESIGN  -10,4\t60.5,4 60.5,-6.125") else panic("it isn't a design")
+  expect design.points == [
+    Point { offset: -10, height: 4 },
+    Point { offset: 60.5, height: 4 },
+    Point { offset: 60.5, height: -6.125 },
+  ]
+}
+
+expect parse("design 0,0 1,0") fails :unknown_command
+expect parse("END now") fails :bad_arguments
+expect parse("DESIGN 0,0 1") fails :bad_point
+expect parse("DESIGN 0,0 1,2,3") fails :bad_number
+expect parse("DESIGN 0,0 1,NaN") fails :bad_number
+expect parse("DESIGN 0,0 1,0.0001") fails :bad_number
+expect parse("DESIGN -100000,-1000 100000,1000") is :design(_)
+expect parse("DESIGN 0,0 100000.001,0") fails :out_of_range
+expect parse("DESIGN 0,0 1,-1000.001") fails :out_of_range
+expect parse("DESIGN") fails :no_width
+expect parse("DESIGN 5,0") fails :no_width
+expect parse("DESIGN 5,0 5,1") fails :no_width
+expect parse("DESIGN 0,0 2,0 1,0") fails :offset_order
+
+test "a profile may have 20,000 points, and no more" {
+  line = "DESIGN 0,0" + " 1,0".repeat(19_999)
+  expect parse(line) is :design(_)
+  expect parse("{line} 1,0") fails :too_many_points
+}

@@ -1,0 +1,57 @@
+// These tests run the real main on a simulated network and clock.
+import server/scenarios { checkpoint, send_sigterm, wait, write_bytes }
+
+fn with_server(scenario: fn()) {
+  scenarios.run(main, settings: ["--listen", "127.0.0.1:8090"], scenario)
+}
+
+// Sends text on the named connection, which stays open, and returns what arrives within a second.
+fn send(connection: Str, text: Str) -> Text {
+  write_bytes(connection, text, 1s).bytes().utf8_lossy()
+}
+
+// Sends text, expects the server to close the connection, and returns what it said first.
+fn send_last(connection: Str, text: Str) -> Text {
+  reply = write_bytes(connection, text, 1s)
+  expect reply.is_closed()
+  reply.bytes().utf8_lossy()
+}
+
+test "each connection sets its own design, once" with scenarios {
+  with_server(() => {
+    expect send("a", "DESIGN 0,4\n").starts_with("ERR no_width ")
+    expect send("a", "\r\nDESIGN 0,4 10,4\r\n") == "OK\n"
+    expect send("a", "DESIGN 0,5 10,5\n").starts_with("ERR already_set ")
+    expect send_last("b", "DESIGN 0,5 10,5\nEND\n") == "OK\nOK\n"
+  })
+}
+
+test "an unknown command or an overlong line closes the connection" with scenarios {
+  with_server(() => {
+    expect send_last("a", "HELLO\nDESIGN 0,4 10,4\n")
+      == "ERR unknown_command the commands are DESIGN, LAYERS, GAP, SECTION and END\n"
+    expect send_last("b", "DESIGN" + " 0,0".repeat(140_000))
+      == "ERR line_too_long a line has at most 524288 bytes\n"
+  })
+}
+
+test "a client may be silent for up to an hour" with scenarios {
+  with_server(() => {
+    expect send("a", "DESIGN 0,4 10,4\n") == "OK\n"
+    wait(59m)
+    expect send("a", "") == ""
+    wait(5m)
+    expect send_last("a", "").starts_with("ERR timed_out ")
+  })
+}
+
+test "a shutdown tells an idle client, and doesn't wait for it" with scenarios {
+  with_server(() => {
+    expect send("a", "DESIGN 0,4 10,4\n") == "OK\n"
+    since = checkpoint()
+    send_sigterm()
+    expect since.exit_codes() == [0]
+    expect checkpoint().at - since.at < 1000
+    expect send_last("a", "").starts_with("ERR shutting_down ")
+  })
+}

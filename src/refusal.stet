@@ -1,0 +1,14 @@
+// Why a line was refused. The client gets "ERR", the case's name and its advice.
+pub table Refusal | advice: Str {
+  unknown_command | "the commands are DESIGN, LAYERS, GAP, SECTION and END"
+  bad_arguments   | "the command has too many or too few words"
+  bad_number      | "a number is in meters, with at most three decimal places"
+  bad_point       | "a point is written offset,height"
+  out_of_range    | "a number is outside its range"
+  too_many_points | "a profile has at most 20000 points"
+  no_width        | "a profile needs points at two or more different offsets"
+  offset_order    | "a profile's offsets must not decrease"
+  already_set     | "that is already set for this connection"
+}
+
+pub fn Refusal.reply(self) -> Text { "ERR {@name} {@advice}\n" }

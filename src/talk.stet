@@ -1,0 +1,56 @@
+// Handles one connection: it reads each line, runs it in the connection's session, and replies.
+import net
+import tasks
+import server/listener
+import ./command
+import ./session { Session }
+
+// This has room for the most points that a profile may have, with every digit written out.
+const max_line_size = 512 << 10
+
+pub const options: listener.Options = listener.Options {
+  idle_timeout: 1h,  // A vessel may take a long time over its next section.
+  request_read_timeout: 1m,
+  shutdown_timeout: 4s,
+  limits: tasks.Limits { cpu: :per_slice(10s), memory: 64 << 20 },
+  files_per_connection: 0,
+  memory_per_connection: 2 << 20,
+}
+
+pub fn handle_connection(edit connection: listener.Connection) {
+  var session = Session.new()
+  loop {
+    connection.mark_idle()  // A shutdown doesn't wait for a connection that is between requests.
+    line = connection.read_line(max_line_size).utf8_lossy()
+    if line.is_blank() { continue }
+    reply = respond(edit session, line)
+    connection.send(reply.text)
+    if reply.is_last { return }
+  }
+}
+
+data Reply { text: Text, is_last: Bool }
+
+fn respond(edit session: Session, line: Str) -> Reply {
+  {
+    request = command.parse(line)
+    is_last = request is :end
+    Reply { text: session.run(request), is_last }
+  } catch refusal {
+    // A client that sends an unknown command may be speaking some other protocol.
+    Reply { text: refusal.reply(), is_last: refusal is :unknown_command }
+  }
+}
+
+// The listener calls this whenever a connection ends, unless handle_connection returned normally.
+pub fn send_goodbye(socket: net.Conn, reason: listener.EndReason) {
+  message = match reason {
+    :full => "busy the server has no room for this connection"
+    :idle => "timed_out the server waited too long for a line"
+    :draining => "shutting_down the server is stopping"
+    :too_long => "line_too_long a line has at most {max_line_size} bytes"
+    :stopped(_) | :closed | :aborted => return
+  }
+
+  _ = Net.write(socket, "ERR {message}\n")
+}
