@@ -1,8 +1,9 @@
 // Parses a line into a command, and checks everything about it that doesn't depend on the session.
-import ./profile { Height, Meters, Offset, Point, Profile }
+import ./layers { Layers, Name }
+import ./profile { GapLimit, Height, Meters, Offset, Point, Profile }
 import ./refusal { Refusal }
 
-pub type Command = design(Profile) | end
+pub type Command = design(Profile) | layers(Layers) | gap(GapLimit) | end
 
 pub fn parse(line: Str) -> Command {
   words = line.words().list()
@@ -10,9 +11,28 @@ pub fn parse(line: Str) -> Command {
   arguments = words[1..]
   match name {
     "DESIGN" => :design(parse_profile(arguments))
+    "LAYERS" => :layers(parse_layers(arguments))
+    "GAP" => {
+      [limit] = arguments else fail Refusal.bad_arguments
+      :gap(GapLimit.of(parse_meters(limit)) else fail Refusal.out_of_range)
+    }
     "END" => if arguments.is_empty() { :end } else { fail Refusal.bad_arguments }
     else => fail Refusal.unknown_command
   }
+}
+
+// Names alternate with the heights between them, from the bottom up, as in "sand 0 topping".
+fn parse_layers(words: [Str]) -> Layers {
+  var names = List<Name>(), boundaries = List<Height>()
+  for i, word in words {
+    if i % 2 == 0 {
+      names.push(Name.of(word) else fail Refusal.bad_name)
+    } else {
+      boundaries.push(parse_height(word))
+    }
+  }
+
+  Layers(names, boundaries)
 }
 
 fn parse_profile(words: [Str]) -> Profile { Profile.new(words.map(word => parse_point(word))) }

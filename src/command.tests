@@ -26,3 +26,32 @@ test "a profile may have 20,000 points, and no more" {
   expect parse(line) is :design(_)
   expect parse("{line} 1,0") fails :too_many_points
 }
+
+test "layers are named from the bottom up, and the outer ones reach every height" {
+  :layers(layers) = parse("LAYERS sand -0.5 rock_2 3 top-soil") else panic("they aren't layers")
+  expect layers.all.map(layer => "{layer.name} {layer.bottom} {layer.top}")
+    == ["sand -1000.000 -0.500", "rock_2 -0.500 3.000", "top-soil 3.000 1000.000"]
+}
+
+expect parse("LAYERS sand") is :layers(_)
+expect parse("LAYERS") fails :bad_arguments
+expect parse("LAYERS sand 0") fails :bad_arguments
+expect parse("LAYERS sand rock") fails :bad_number
+expect parse("LAYERS 0 1 sand") fails :bad_name
+expect parse("LAYERS sa,nd") fails :bad_name
+expect parse("LAYERS " + "a".repeat(33)) fails :bad_name
+expect parse("LAYERS sand 0 sand") fails :same_name
+expect parse("LAYERS sand 1 rock 1 soil") fails :layer_order
+expect parse("LAYERS sand 1 rock 0 soil") fails :layer_order
+
+test "there may be 32 layers, and no more" {
+  line = "LAYERS base " + List.filled_by(31, i => "{i} lift{i}").join(" ")
+  expect parse(line) is :layers(_)
+  expect parse("{line} 99 extra") fails :too_many_layers
+}
+
+expect parse("GAP 0.001") is :gap(_)
+expect parse("GAP 0") fails :out_of_range
+expect parse("GAP -5") fails :out_of_range
+expect parse("GAP") fails :bad_arguments
+expect parse("GAP 5 5") fails :bad_arguments

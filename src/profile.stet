@@ -3,11 +3,14 @@ import ./refusal { Refusal }
 
 pub type Meters = Decimal(3)
 
+pub const max_height: Meters = 1_000
+
 // The ranges are far beyond any real site. They keep exact areas and volumes within an i128.
 pub type Offset = Meters where -100_000 <= it <= 100_000  // across the shore, from the baseline
-pub type Height = Meters where -1_000 <= it <= 1_000      // above the datum
+pub type Height = Meters where -max_height <= it <= max_height  // above the datum
+pub type GapLimit = Meters where it > 0
 
-pub const max_points = 20_000
+const max_points = 20_000
 
 pub data Point { offset: Offset, height: Height }
 

@@ -8,6 +8,10 @@ pub table Refusal | advice: Str {
   too_many_points | "a profile has at most 20000 points"
   no_width        | "a profile needs points at two or more different offsets"
   offset_order    | "a profile's offsets must not decrease"
+  bad_name        | "a name is a letter and then up to 31 letters, digits, _ or -"
+  same_name       | "each layer needs its own name"
+  too_many_layers | "there are at most 32 layers"
+  layer_order     | "the heights between layers must rise"
   already_set     | "that is already set for this connection"
 }
 

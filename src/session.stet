@@ -1,9 +1,10 @@
 // All that one connection has told the server. Nothing here waits or is shared.
 import ./command { Command }
-import ./profile { Profile }
+import ./layers { Layers }
+import ./profile { GapLimit, Profile }
 import ./refusal { Refusal }
 
-pub type Session { design: Profile? = none }
+pub type Session { design: Profile? = none, layers: Layers? = none, gap_limit: GapLimit? = none }
 
 pub fn Session.new() -> Session { Session {} }
 
@@ -13,6 +14,8 @@ pub fn Session.run(edit self, take command: Command) -> Text {
 
   match take command {
     :design(design) => set_once(edit @design, design)
+    :layers(layers) => set_once(edit @layers, layers)
+    :gap(limit) => set_once(edit @gap_limit, limit)
     :end => "OK\n"
   }
 }
