@@ -1,9 +1,14 @@
 // Parses a line into a command, and checks everything about it that doesn't depend on the session.
 import ./layers { Layers, Name }
-import ./profile { GapLimit, Height, Meters, Offset, Point, Profile }
+import ./profile { Chainage, GapLimit, Height, Meters, Offset, Point, Profile }
 import ./refusal { Refusal }
 
-pub type Command = design(Profile) | layers(Layers) | gap(GapLimit) | end
+pub type Command =
+  | design(Profile)
+  | layers(Layers)
+  | gap(GapLimit)
+  | section(Chainage, Profile)
+  | end
 
 pub fn parse(line: Str) -> Command {
   words = line.words().list()
@@ -15,6 +20,10 @@ pub fn parse(line: Str) -> Command {
     "GAP" => {
       [limit] = arguments else fail Refusal.bad_arguments
       :gap(GapLimit.of(parse_meters(limit)) else fail Refusal.out_of_range)
+    }
+    "SECTION" => {
+      chainage = arguments.first() else fail Refusal.bad_arguments
+      :section(parse_chainage(chainage), parse_profile(arguments[1..]))
     }
     "END" => if arguments.is_empty() { :end } else { fail Refusal.bad_arguments }
     else => fail Refusal.unknown_command
@@ -41,6 +50,10 @@ fn parse_point(word: Str) -> Point {
   (offset, rest) = word.cut(',')
   height = rest else fail Refusal.bad_point
   Point { offset: parse_offset(offset), height: parse_height(height) }
+}
+
+fn parse_chainage(word: Str) -> Chainage {
+  Chainage.of(parse_meters(word)) else fail Refusal.out_of_range
 }
 
 fn parse_offset(word: Str) -> Offset {

@@ -55,3 +55,9 @@ expect parse("GAP 0") fails :out_of_range
 expect parse("GAP -5") fails :out_of_range
 expect parse("GAP") fails :bad_arguments
 expect parse("GAP 5 5") fails :bad_arguments
+
+expect parse("SECTION -10000000 0,0 1,0") is :section(_, _)
+expect parse("SECTION 10000000.001 0,0 1,0") fails :out_of_range
+expect parse("SECTION") fails :bad_arguments
+expect parse("SECTION 25") fails :no_width
+expect parse("SECTION 0,0 1,0 2,0") fails :bad_number

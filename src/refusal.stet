@@ -12,6 +12,8 @@ pub table Refusal | advice: Str {
   same_name       | "each layer needs its own name"
   too_many_layers | "there are at most 32 layers"
   layer_order     | "the heights between layers must rise"
+  no_plan         | "send DESIGN, LAYERS and GAP before any section"
+  chainage_order  | "each section must be further along than the last"
   already_set     | "that is already set for this connection"
 }
 

@@ -1,0 +1,56 @@
+// These tests send lines, and look at the replies as a client would get them.
+
+fn Session.send(edit self, line: Str) -> Text { @run(command.parse(line)) }
+
+fn start(design: Str, layers: Str = "sand", gap: Str = "100") -> Session {
+  var session = Session.new()
+  for line in ["DESIGN {design}", "LAYERS {layers}", "GAP {gap}"] {
+    expect session.send(line) == "OK\n"
+  }
+
+  session
+}
+
+// Sends a section, and returns the reply's lines of one kind, without their first word.
+fn Session.ask(edit self, kind: Str, section: Str) -> List<Text> {
+  @send("SECTION {section}")
+    .lines()
+    .filter_map(line => line.strip_prefix("{kind} ").map(rest => "{rest}"))
+}
+
+test "sections wait for the whole plan, whose parts come in any order and only once" {
+  var session = Session.new()
+  for line in ["GAP 100", "LAYERS sand", "DESIGN 0,1 10,1"] {
+    expect session.send("SECTION 0 0,0 10,0") fails :no_plan
+    expect session.send(line) == "OK\n"
+    expect session.send(line) fails :already_set
+  }
+
+  expect session.ask("AREA", "0 0,0 10,0") == ["sand add=10 remove=0"]
+}
+
+test "each section has to be further along than the last" {
+  var session = start("0,1 10,1")
+  _ = session.send("SECTION -5 0,0 10,0")
+  expect session.send("SECTION -5 0,0 10,0") fails :chainage_order
+  expect session.send("SECTION -6 0,0 10,0") fails :chainage_order
+  expect session.send("SECTION -4.999 0,0 10,0").ends_with("OK\n")
+}
+
+test "areas follow the bends in both profiles, and are split by layer" {
+  var session = start("0,4 60,4 100,-6", layers: "sand 0 topping")
+  expect session.ask("AREA", "0 0,-2 50,-4 100,-4")
+    == ["sand add=286 remove=8", "topping add=272 remove=0"]
+}
+
+test "a seawall and a ledge are vertical steps" {
+  var session = start("0,3 10,3 10,-5 20,-5")
+  expect session.ask("AREA", "0 0,0 15,0 15,-6 20,-6") == ["sand add=35 remove=25"]
+}
+
+test "only ground that's both surveyed and under the design has an area" {
+  var session = start("0,1 100,1", gap: "30")
+  expect session.ask("AREA", "0 -20,2 10,-1") == ["sand add=15 remove=0"]
+  expect session.ask("AREA", "1 0,0 30,0 70,0 100,0") == ["sand add=60 remove=0"]
+  expect session.ask("AREA", "2 100,0 120,0") == ["sand add=0 remove=0"]
+}
