@@ -1,23 +1,36 @@
 // Compares one section's ground with the design.
 import ./layers { Layers }
-import ./profile { GapLimit, Offset, Point, Profile }
-import ./spans { Spans }
+import ./profile { Chainage, GapLimit, Meters, Offset, Point, Profile }
+import ./spans { Spans, covers, is_in, is_sounded }
 import ./strip { Areas, Line, Nanometers, Strip, nanometers }
 
 // What the planner sends before the first section.
 pub data Plan { design: Profile, layers: Layers, gap_limit: GapLimit }
 
 pub type Section {
+  pub readonly chainage: Chainage,
   ground: Profile,
   pub readonly covered: Spans,      // the part of the design where the ground is known
   pub readonly areas: List<Areas>,  // for each layer, over all that's covered
 }
 
-pub fn Section.new(plan: Plan, take ground: Profile) -> Section {
+pub fn Section.new(plan: Plan, chainage: Chainage, take ground: Profile) -> Section {
+  claim result.chainage == chainage
+  claim every x: Meters {
+    covers(result.covered.all, x)
+      == (is_in(spans.extent(plan.design), x) and is_sounded(ground.points, plan.gap_limit, x))
+  }
+
   design_width = Spans.of(spans.extent(plan.design))
   covered = spans.surveyed(ground, plan.gap_limit).shared_with(design_width)
   areas = areas_by_layer(plan.layers, cut_into_strips(ground, plan.design, covered))
-  Section { ground, covered, areas }
+  Section { chainage, ground, covered, areas }
+}
+
+// Each layer's areas over a part of what the section covers.
+pub fn Section.areas_within(self, plan: Plan, part: Spans) -> List<Areas> {
+  if part == @covered { return @areas }
+  areas_by_layer(plan.layers, cut_into_strips(@ground, plan.design, part))
 }
 
 fn areas_by_layer(layers: Layers, strips: [Strip]) -> List<Areas> {

@@ -54,3 +54,48 @@ test "only ground that's both surveyed and under the design has an area" {
   expect session.ask("AREA", "1 0,0 30,0 70,0 100,0") == ["sand add=60 remove=0"]
   expect session.ask("AREA", "2 100,0 120,0") == ["sand add=0 remove=0"]
 }
+
+// Sends a section, and returns the cubic meters to add and to remove since the one before.
+fn Session.stretch_to(edit self, section: Str) -> Text {
+  @ask("TOTAL", section)[0].cut_text(" running_").0
+}
+
+test "neighboring sections are averaged into volumes, with running totals by layer" {
+  var session = start("0,2 10,2", layers: "sand 0 topping")
+  expect session.stretch_to("100 0,-3 10,-3") == "add=0 remove=0"
+  expect session.stretch_to("120 0,-1 10,-1") == "add=800 remove=0"
+  expect session.ask("LAYER", "130 0,5 10,5") == [
+    "sand add=50 remove=0 running_add=450 running_remove=0",
+    "topping add=100 remove=150 running_add=500 running_remove=150",
+  ]
+}
+
+test "a total is the sum of its layers, even when each is rounded the same way" {
+  var session = start("0,1.2 1,1.2", layers: "a 0.4 b 0.8 c")
+  _ = session.send("SECTION 0 0,0 1,0")
+  expect session.stretch_to("1 0,0 1,0") == "add=0 remove=0"
+  expect session.stretch_to("2 0,0 1,0") == "add=3 remove=0"
+}
+
+test "sections may be exactly the limit apart, and the survey resumes after a wider gap" {
+  var session = start("0,1 10,1", gap: "50")
+  _ = session.send("SECTION 0 0,0 10,0")
+  expect session.stretch_to("50 0,0 10,0") == "add=500 remove=0"
+  expect session.stretch_to("100.001 0,-1 10,-1") == "add=0 remove=0"
+  expect session.stretch_to("110.001 0,-1 10,-1") == "add=200 remove=0"
+}
+
+test "a short section limits the volume on both its sides to the offsets that it covers" {
+  var session = start("0,1 100,1")
+  _ = session.send("SECTION 0 0,0 100,0")
+  expect session.stretch_to("10 0,0 40,0") == "add=400 remove=0"
+  expect session.stretch_to("20 30,0 100,0") == "add=100 remove=0"
+  expect session.stretch_to("30 0,0 30,0") == "add=0 remove=0"
+}
+
+test "the largest site doesn't overflow" {
+  var session = start("-100000,1000 100000,1000", gap: "20000000")
+  _ = session.send("SECTION -10000000 -100000,-1000 100000,-1000")
+  expect session.stretch_to("10000000 -100000,-1000 100000,-1000")
+    == "add=8000000000000000 remove=0"
+}

@@ -1,20 +1,99 @@
 // A run of sections along the shore, all compared with one plan.
-import ./profile { Chainage, Profile }
+import ./profile { Chainage, GapLimit, Meters, Profile }
 import ./refusal { Refusal }
 import ./report { Report }
 import ./section { Plan, Section }
+import ./spans { Spans, covers }
+import ./strip { Areas }
+import ./volumes { Breakdown, Tally, Volumes }
 
-pub type Survey { plan: Plan, last_chainage: Chainage? = none }
+pub type Survey { plan: Plan, last: Section? = none, tallies: List<Tally> }
+  claim @tallies.size == @plan.layers.all.size
 
-pub fn Survey.new(take plan: Plan) -> Survey { Survey { plan } }
+pub fn Survey.new(take plan: Plan) -> Survey {
+  tallies = plan.layers.all.map(_ => Tally())
+  Survey { plan, tallies }
+}
 
 pub fn Survey.add_section(edit self, chainage: Chainage, take ground: Profile) -> Report {
   // A section is refused exactly when it isn't further along than the last, and changes nothing.
-  claim fails == (old @last_chainage is some(last) and chainage <= last)
+  claim fails == (old @last is some(last) and chainage <= last.chainage)
   claim if fails { identical(self, old self) }
 
-  if @last_chainage is some(last) and chainage <= last { fail Refusal.chainage_order }
-  section = Section(@plan, ground)
-  @last_chainage = chainage
-  Report { names: @plan.layers.all.map(layer => layer.name), areas: section.areas }
+  // No volume is claimed across a gap that's wider than the limit.
+  claim if succeeds and old @last is some(last) and chainage - last.chainage > @plan.gap_limit {
+    @tallies == old @tallies
+      and every layer in result.stretch.layers { layer.add == 0 and layer.remove == 0 }
+  }
+
+  // The running volumes are the rounded tallies, and grow by just what's reported for the stretch.
+  claim if succeeds {
+    every i in 0..@tallies.size {
+      result.running.layers[i] == @tallies[i].rounded()
+        and result.running.layers[i].add
+          == (old @tallies)[i].rounded().add + result.stretch.layers[i].add
+        and result.running.layers[i].remove
+          == (old @tallies)[i].rounded().remove + result.stretch.layers[i].remove
+    }
+  }
+
+  if @last is some(last) and chainage <= last.chainage { fail Refusal.chainage_order }
+  section = Section(@plan, chainage, ground)
+  var stretch = @tallies.map(_ => Volumes {})
+  if @last is some(last) {
+    measured = measurable(last, section, @plan.gap_limit)
+    if not measured.all.is_empty() {
+      stretch = add_stretch(
+        edit @tallies,
+        last.areas_within(@plan, measured),
+        section.areas_within(@plan, measured),
+        chainage - last.chainage,
+      )
+    }
+  }
+
+  report = Report {
+    names: @plan.layers.all.map(layer => layer.name),
+    areas: section.areas,
+    stretch: Breakdown(stretch),
+    running: Breakdown(@tallies.map(tally => tally.rounded())),
+  }
+
+  @last = section
+  report
+}
+
+// The offsets at which a volume may be claimed between two neighboring sections. Averaging more
+// than they share would treat ground that nobody measured as if it already met the design.
+fn measurable(start: Section, end: Section, limit: GapLimit) -> Spans {
+  claim every x: Meters {
+    covers(result.all, x)
+      == (end.chainage - start.chainage <= limit
+        and covers(start.covered.all, x)
+        and covers(end.covered.all, x))
+  }
+
+  if end.chainage - start.chainage > limit { return Spans.empty() }
+  start.covered.shared_with(end.covered)
+}
+
+fn add_stretch(
+  edit tallies: List<Tally>,
+  start: [Areas],
+  end: [Areas],
+  length: Meters,
+) -> List<Volumes> {
+  var stretch = List<Volumes>()
+  for i in 0..tallies.size {
+    invariant stretch.size == i and tallies.size == (old tallies).size
+    invariant every k in i..tallies.size { tallies[k] == (old tallies)[k] }
+    invariant every k in 0..i {
+      (old tallies)[k].rounded().add + stretch[k].add == tallies[k].rounded().add
+        and (old tallies)[k].rounded().remove + stretch[k].remove == tallies[k].rounded().remove
+    }
+
+    stretch.push(tallies[i].add_stretch(start[i], end[i], length))
+  }
+
+  stretch
 }
