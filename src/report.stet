@@ -1,14 +1,21 @@
 // What the client is told about a section, and how that's written.
 import ./layers { Name }
+import ./profile { Chainage, Meters }
+import ./spans { Spans }
 import ./strip { Area, Areas, square_meter }
 import ./volumes { Breakdown, Volumes }
+
+// The offsets at which no volume was claimed between two neighboring sections.
+pub data Unsurveyed { from: Chainage, to: Chainage, offsets: Spans }
 
 // The lists have an item for each layer.
 pub data Report {
   names: List<Name>,
   areas: List<Areas>,
-  stretch: Breakdown,  // from the section before to this one
-  running: Breakdown,  // from the first section to this one
+  stretch: Breakdown,       // from the section before to this one
+  running: Breakdown,       // from the first section to this one
+  unsurveyed: Unsurveyed?,  // none for the first section
+  running_unsurveyed: Int,  // in square meters, rounded up so that 0 means that nothing is missing
 }
 
 pub fn Report.reply(self) -> Text {
@@ -17,12 +24,24 @@ pub fn Report.reply(self) -> Text {
     text.add("AREA {@names[i]} add={area_text(areas.add)} remove={area_text(areas.remove)}\n")
   }
 
+  if @unsurveyed is some(unsurveyed) {
+    chainage = range_text(unsurveyed.from, unsurveyed.to)
+    for span in unsurveyed.offsets.all {
+      text.add("UNSURVEYED chainage={chainage} offset={range_text(span.from, span.to)}\n")
+    }
+  }
+
   for i, name in @names {
     text.add("LAYER {name} {volumes_text(@stretch.layers[i], @running.layers[i])}\n")
   }
 
-  text + "TOTAL {volumes_text(@stretch.total, @running.total)}\nOK\n"
+  text.add("TOTAL {volumes_text(@stretch.total, @running.total)}")
+  text + " running_unsurveyed={@running_unsurveyed}\nOK\n"
 }
+
+fn meters_text(length: Meters) -> Text { length.text().without_trailing_zeros() }
+
+fn range_text(from: Meters, to: Meters) -> Text { "{meters_text(from)}..{meters_text(to)}" }
 
 fn volumes_text(stretch: Volumes, running: Volumes) -> Text {
   "add={stretch.add} remove={stretch.remove} running_add={running.add} running_remove={running.remove}"

@@ -99,3 +99,29 @@ test "the largest site doesn't overflow" {
   expect session.stretch_to("10000000 -100000,-1000 100000,-1000")
     == "add=8000000000000000 remove=0"
 }
+
+test "a wide gap leaves the whole width of the design unsurveyed" {
+  var session = start("-10,1 10,1", gap: "50")
+  expect session.ask("UNSURVEYED", "0 -10,0 10,0") == []
+  expect session.ask("UNSURVEYED", "50 -10,0 10,0") == []
+  expect session.ask("UNSURVEYED", "100.5 -10,0 10,0") == ["chainage=50..100.5 offset=-10..10"]
+  expect session.ask("TOTAL", "101.5 -10,0 10,0")
+    == ["add=20 remove=0 running_add=1020 running_remove=0 running_unsurveyed=1010"]
+}
+
+test "a hole or a short end in a section is unsurveyed on both its sides" {
+  var session = start("0,1 60,1", gap: "20")
+  whole = "0,0 20,0 40,0 60,0"
+  _ = session.send("SECTION 0 {whole}")
+  expect session.ask("UNSURVEYED", "10 0,0 10,0 40,0 55,0")
+    == ["chainage=0..10 offset=10..40", "chainage=0..10 offset=55..60"]
+  expect session.ask("UNSURVEYED", "20 {whole}")
+    == ["chainage=10..20 offset=10..40", "chainage=10..20 offset=55..60"]
+  expect session.ask("UNSURVEYED", "30 {whole}") == []
+}
+
+test "the smallest unsurveyed patch shows in the total" {
+  var session = start("0,1 10,1")
+  _ = session.send("SECTION 0 0,0 10,0")
+  expect session.ask("TOTAL", "0.001 0.001,0 10,0")[0].ends_with(" running_unsurveyed=1")
+}

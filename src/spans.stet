@@ -95,3 +95,29 @@ pub fn Spans.shared_with(self, other: Spans) -> Spans {
 
   shared
 }
+
+// The parts of `whole` that aren't in these spans.
+pub fn Spans.missing_from(self, whole: Span) -> Spans {
+  claim every x: Meters {
+    covers(result.all, x) == (is_in(whole, x) and not covers(@all, x))
+  }
+
+  var missing = Spans {}, from = whole.from
+  for i, span in @all {
+    invariant from >= whole.from
+    invariant every earlier in missing.all { earlier.to <= from }
+    invariant from == if i == 0 { whole.from } else { max(whole.from, @all[i - 1].to) }
+    invariant every x: Meters {
+      covers(missing.all, x) == (x < from and is_in(whole, x) and not covers(@all[..i], x))
+    }
+
+    to = min(span.from, whole.to)
+    if from < to { missing.extend(Span { from, to }) }
+    from = max(from, span.to)
+  }
+
+  if from < whole.to { missing.extend(Span { from, to: whole.to }) }
+  missing
+}
+
+pub fn Spans.width(self) -> Meters { @all.sum(span => span.to - span.from) }

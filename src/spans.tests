@@ -21,3 +21,10 @@ test "two sections share the offsets that both cover" {
   expect left.shared_with(Spans.empty()).ends() == []
   expect left.shared_with(left) == left
 }
+
+test "what's missing is at the edges and in the holes" {
+  covered = surveyed_at([0, 10, 30, 40], 10)
+  expect covered.missing_from(Span { from: -5, to: 50 }).ends() == [(-5, 0), (10, 30), (40, 50)]
+  expect covered.missing_from(Span { from: 5, to: 20 }).ends() == [(10, 20)]
+  expect covered.missing_from(Span { from: 0, to: 10 }).ends() == []
+}

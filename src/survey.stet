@@ -1,13 +1,18 @@
 // A run of sections along the shore, all compared with one plan.
 import ./profile { Chainage, GapLimit, Meters, Profile }
 import ./refusal { Refusal }
-import ./report { Report }
+import ./report { Report, Unsurveyed }
 import ./section { Plan, Section }
-import ./spans { Spans, covers }
+import ./spans { Spans, covers, is_in, is_sounded }
 import ./strip { Areas }
 import ./volumes { Breakdown, Tally, Volumes }
 
-pub type Survey { plan: Plan, last: Section? = none, tallies: List<Tally> }
+pub type Survey {
+  plan: Plan,
+  last: Section? = none,
+  tallies: List<Tally>,
+  unsurveyed_area: i128 = 0,  // seen from above, in square millimeters
+}
   claim @tallies.size == @plan.layers.all.size
 
 pub fn Survey.new(take plan: Plan) -> Survey {
@@ -20,10 +25,33 @@ pub fn Survey.add_section(edit self, chainage: Chainage, take ground: Profile) -
   claim fails == (old @last is some(last) and chainage <= last.chainage)
   claim if fails { identical(self, old self) }
 
+  // The next section is compared with this one.
+  claim if succeeds {
+    @last is some(kept) and kept.chainage == chainage and every x: Meters {
+      covers(kept.covered.all, x)
+        == (is_in(spans.extent(@plan.design), x) and is_sounded(ground.points, @plan.gap_limit, x))
+    }
+  }
+
   // No volume is claimed across a gap that's wider than the limit.
   claim if succeeds and old @last is some(last) and chainage - last.chainage > @plan.gap_limit {
     @tallies == old @tallies
       and every layer in result.stretch.layers { layer.add == 0 and layer.remove == 0 }
+  }
+
+  // Each offset of the design is reported as unsurveyed, unless both sections have the ground there
+  // and they're close enough together.
+  claim if succeeds and old @last is some(last) {
+    result.unsurveyed is some(unsurveyed)
+      and unsurveyed.from == last.chainage
+      and unsurveyed.to == chainage
+      and every x: Meters {
+        covers(unsurveyed.offsets.all, x)
+          == (is_in(spans.extent(@plan.design), x)
+            and not (chainage - last.chainage <= @plan.gap_limit
+              and covers(last.covered.all, x)
+              and is_sounded(ground.points, @plan.gap_limit, x)))
+      }
   }
 
   // The running volumes are the rounded tallies, and grow by just what's reported for the stretch.
@@ -39,17 +67,19 @@ pub fn Survey.add_section(edit self, chainage: Chainage, take ground: Profile) -
 
   if @last is some(last) and chainage <= last.chainage { fail Refusal.chainage_order }
   section = Section(@plan, chainage, ground)
-  var stretch = @tallies.map(_ => Volumes {})
+  var stretch = @tallies.map(_ => Volumes {}), unsurveyed: Unsurveyed? = none
   if @last is some(last) {
+    length = chainage - last.chainage
     measured = measurable(last, section, @plan.gap_limit)
     if not measured.all.is_empty() {
-      stretch = add_stretch(
-        edit @tallies,
-        last.areas_within(@plan, measured),
-        section.areas_within(@plan, measured),
-        chainage - last.chainage,
-      )
+      start = last.areas_within(@plan, measured)
+      end = section.areas_within(@plan, measured)
+      stretch = add_stretch(edit @tallies, start, end, length)
     }
+
+    offsets = measured.missing_from(spans.extent(@plan.design))
+    @unsurveyed_area += i128(offsets.width().units) * length.units
+    unsurveyed = Unsurveyed { from: last.chainage, to: chainage, offsets }
   }
 
   report = Report {
@@ -57,6 +87,8 @@ pub fn Survey.add_section(edit self, chainage: Chainage, take ground: Profile) -
     areas: section.areas,
     stretch: Breakdown(stretch),
     running: Breakdown(@tallies.map(tally => tally.rounded())),
+    unsurveyed,
+    running_unsurveyed: Int((@unsurveyed_area + 999_999) / 1_000_000),
   }
 
   @last = section
