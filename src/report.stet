@@ -8,9 +8,9 @@ import ./volumes { Breakdown, Volumes }
 // The offsets at which no volume was claimed between two neighboring sections.
 pub data Unsurveyed { from: Chainage, to: Chainage, offsets: Spans }
 
-// The lists have an item for each layer.
 pub data Report {
-  names: List<Name>,
+  names: List<Name>,  // of the layers, in the order of their areas and volumes
+  crossings: List<Meters>,
   areas: List<Areas>,
   stretch: Breakdown,       // from the section before to this one
   running: Breakdown,       // from the first section to this one
@@ -20,6 +20,7 @@ pub data Report {
 
 pub fn Report.reply(self) -> Text {
   var text = ""
+  for offset in @crossings { text.add("CROSSING offset={meters_text(offset)}\n") }
   for i, areas in @areas {
     text.add("AREA {@names[i]} add={area_text(areas.add)} remove={area_text(areas.remove)}\n")
   }

@@ -10,8 +10,9 @@ pub data Plan { design: Profile, layers: Layers, gap_limit: GapLimit }
 pub type Section {
   pub readonly chainage: Chainage,
   ground: Profile,
-  pub readonly covered: Spans,      // the part of the design where the ground is known
-  pub readonly areas: List<Areas>,  // for each layer, over all that's covered
+  pub readonly covered: Spans,           // the part of the design where the ground is known
+  pub readonly crossings: List<Meters>,  // where the ground passes through the design
+  pub readonly areas: List<Areas>,       // for each layer, over all that's covered
 }
 
 pub fn Section.new(plan: Plan, chainage: Chainage, take ground: Profile) -> Section {
@@ -23,8 +24,9 @@ pub fn Section.new(plan: Plan, chainage: Chainage, take ground: Profile) -> Sect
 
   design_width = Spans.of(spans.extent(plan.design))
   covered = spans.surveyed(ground, plan.gap_limit).shared_with(design_width)
-  areas = areas_by_layer(plan.layers, cut_into_strips(ground, plan.design, covered))
-  Section { chainage, ground, covered, areas }
+  strips = cut_into_strips(ground, plan.design, covered)
+  areas = areas_by_layer(plan.layers, strips)
+  Section { chainage, ground, covered, crossings: strip.crossings(strips), areas }
 }
 
 // Each layer's areas over a part of what the section covers.
@@ -52,6 +54,7 @@ fn cut_into_strips(ground: Profile, design: Profile, within: Spans) -> List<Stri
       while design.points[in_design].offset <= from { in_design += 1 }
       to = min(span.to, min(ground.points[in_ground].offset, design.points[in_design].offset))
       strips.push(Strip {
+        from: nanometers(from),
         width: nanometers(to - from),
         ground: part_of_segment(ground, in_ground, from, to),
         design: part_of_segment(design, in_design, from, to),

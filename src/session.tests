@@ -125,3 +125,28 @@ test "the smallest unsurveyed patch shows in the total" {
   _ = session.send("SECTION 0 0,0 10,0")
   expect session.ask("TOTAL", "0.001 0.001,0 10,0")[0].ends_with(" running_unsurveyed=1")
 }
+
+test "a crossing is where the ground changes sides, and touching the design isn't one" {
+  var session = start("-50,0 50,0", gap: "20")
+  expect session.ask("CROSSING", "0 -10,-2 0,1 10,-1") == ["offset=-3.333", "offset=5"]
+  expect session.ask("CROSSING", "1 0,-1 10,0 20,1") == ["offset=10"]
+  expect session.ask("CROSSING", "2 0,-1 10,0 20,-1") == []
+  expect session.ask("CROSSING", "3 0,0 10,1 20,0") == []
+  expect session.ask("CROSSING", "4 0,-1 10,0 20,0 30,1") == ["offset=20"]
+}
+
+test "the ground can cross at a wall, but not in a hole in the survey" {
+  var session = start("0,3 10,3 10,-5 60,-5", gap: "20")
+  expect session.ask("CROSSING", "0 0,0 20,0 50,-9 60,-9") == ["offset=10"]
+}
+
+test "ground that's built to a sloping design needs no work, wherever it was measured" {
+  var session = start("0,0 21,-7")
+  _ = session.send("SECTION 0 0,0 0.003,-0.001 6,-2 21,-7")
+  expect session.send("SECTION 100 -3,1 9,-3 24,-8").lines() == [
+    "AREA sand add=0 remove=0",
+    "LAYER sand add=0 remove=0 running_add=0 running_remove=0",
+    "TOTAL add=0 remove=0 running_add=0 running_remove=0 running_unsurveyed=0",
+    "OK",
+  ]
+}

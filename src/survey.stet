@@ -84,6 +84,7 @@ pub fn Survey.add_section(edit self, chainage: Chainage, take ground: Profile) -
 
   report = Report {
     names: @plan.layers.all.map(layer => layer.name),
+    crossings: section.crossings,
     areas: section.areas,
     stretch: Breakdown(stretch),
     running: Breakdown(@tallies.map(tally => tally.rounded())),
