@@ -1,4 +1,5 @@
 // These tests run the real main on a simulated network and clock.
+import tasks
 import server/scenarios { checkpoint, send_sigterm, wait, write_bytes }
 
 fn with_server(scenario: fn()) {
@@ -53,5 +54,16 @@ test "a shutdown tells an idle client, and doesn't wait for it" with scenarios {
     expect since.exit_codes() == [0]
     expect checkpoint().at - since.at < 1000
     expect send_last("a", "").starts_with("ERR shutting_down ")
+  })
+}
+
+test "clients that survey at once each get their own volumes" with scenarios {
+  with_server(() => {
+    replies = simulate(only: [], () => tasks.map_index(3, i => {
+      _ = send("client-{i}", "DESIGN 0,{i} 10,{i}\nLAYERS sand\nGAP 10\nSECTION 0 0,0 10,0\n")
+      send("client-{i}", "SECTION 10 0,0 10,0\n")
+    }))
+
+    for i, reply in replies { expect reply.contains("\nTOTAL add={100 * i} remove=0 ") }
   })
 }

@@ -1,4 +1,5 @@
 // Handles one connection: it reads each line, runs it in the connection's session, and replies.
+import cores
 import net
 import tasks
 import server/listener
@@ -8,11 +9,14 @@ import ./session { Session }
 // This has room for the most points that a profile may have, with every digit written out.
 const max_line_size = 512 << 10
 
+// A client may send this much before it reads any replies, as one that uploads a whole file does.
+const max_read_ahead = 16 << 20
+
 pub const options: listener.Options = listener.Options {
   idle_timeout: 1h,  // A vessel may take a long time over its next section.
   request_read_timeout: 1m,
   shutdown_timeout: 4s,
-  limits: tasks.Limits { cpu: :per_slice(10s), memory: 64 << 20 },
+  limits: tasks.Limits { cpu: :per_slice(10s), memory: 128 << 20 },
   files_per_connection: 0,
   memory_per_connection: 2 << 20,
 }
@@ -23,13 +27,33 @@ pub fn handle_connection(edit connection: listener.Connection) {
     connection.mark_idle()  // A shutdown doesn't wait for a connection that is between requests.
     line = connection.read_line(max_line_size).utf8_lossy()
     if line.is_blank() { continue }
-    reply = respond(edit session, line)
-    connection.send(reply.text)
+    reply = respond_off_core(edit session, line)
+    connection.send_while_reading(reply.text, max_read_ahead)
     if reply.is_last { return }
   }
 }
 
 data Reply { text: Text, is_last: Bool }
+
+// The largest section takes most of a second, which other clients shouldn't have to wait for. A
+// helper thread can't edit the session, so it works on a copy.
+fn respond_off_core(edit session: Session, line: Str) -> Reply {
+  outcome = cores.compute(() => {
+    var next = copy session
+    reply = respond(edit next, line)
+    (next, reply)
+  })
+
+  (next, reply) = outcome
+    else fail if listener.is_draining() {
+      listener.EndReason.draining
+    } else {
+      listener.EndReason.full
+    }
+
+  session = next
+  reply
+}
 
 fn respond(edit session: Session, line: Str) -> Reply {
   {

@@ -3,6 +3,7 @@
 import os
 import socket
 import subprocess
+from concurrent.futures import ThreadPoolExecutor
 
 PORT = int(os.environ["PORT"])
 
@@ -14,15 +15,55 @@ def converse(lines):
         return connection.makefile().read().splitlines()
 
 
-def check_design():
-    assert converse(["DESIGN 0,4 10,4", "END"]) == ["OK", "OK"]
+def run_survey(design, layers, sections):
+    """Returns the replies to a survey with a gap limit of 50 m, and the last TOTAL's fields."""
+    plan = [f"DESIGN {design}", f"LAYERS {layers}", "GAP 50"]
+    replies = converse(plan + [f"SECTION {section}" for section in sections] + ["END"])
+    assert replies.count("OK") == len(plan) + len(sections) + 1
+    assert replies[-3].startswith("TOTAL ")
+    fields = (word.split("=") for word in replies[-3].split()[1:])
+    return replies, {key: int(value) for key, value in fields}
+
+
+def check_largest_sections():
+    """Design and ground have the most points, and each segment passes through all 32 layers."""
+    def zigzag(height):
+        return " ".join(f"{5 * i - 99_999:.3f},{height * (-1) ** i:.3f}" for i in range(20_000))
+
+    layers = "base " + " ".join(f"{60 * i - 900} lift{i}" for i in range(31))
+    sections = [f"{chainage} {zigzag(-1000)}" for chainage in (0, 10)]
+    replies, total = run_survey(zigzag(1000), layers, sections)
+    assert sum(line.startswith("CROSSING ") for line in replies) == 2 * 19_999
+
+    # Each segment has two triangles of 2.5 m by 2,000 m, and each of the 32 layers is rounded.
+    for kind in ("add", "remove"):
+        assert abs(total[kind] - 19_999 * 2_500 * 10) <= 16
+
+
+def check_upload_before_reading():
+    """About 12 MB goes up, and the replies are far more than the sockets can hold meanwhile."""
+    ground = " ".join(f"{offset},-2.000" for offset in range(0, 101, 5))
+    sections = [f"{10 * i} {ground}" for i in range(50_001)]
+    _, total = run_survey("0,3 100,3", "sand 0 topping", sections)
+    assert total["running_add"] == 5 * 100 * 500_000
+
+
+def check_many_clients():
+    def volume(height):
+        sections = [f"{chainage} 0,0 10,0" for chainage in range(101)]
+        return run_survey(f"0,{height} 10,{height}", "sand", sections)[1]["running_add"]
+
+    with ThreadPoolExecutor(50) as pool:
+        assert list(pool.map(volume, range(100))) == [1_000 * height for height in range(100)]
 
 
 command = [os.environ["PROGRAM"], "--listen", f"127.0.0.1:{PORT}"]
 with subprocess.Popen(command, stdout=subprocess.PIPE) as server:
     try:
         assert server.stdout.readline().startswith(b"listening on ")
-        check_design()
+        check_largest_sections()
+        check_upload_before_reading()
+        check_many_clients()
         server.terminate()
         assert server.wait(10) == 0
     finally:
