@@ -67,3 +67,18 @@ test "clients that survey at once each get their own volumes" with scenarios {
     for i, reply in replies { expect reply.contains("\nTOTAL add={100 * i} remove=0 ") }
   })
 }
+
+test "a section counts once its line has ended, and a refused one is passed over" with scenarios {
+  with_server(() => {
+    _ = send("a", "DESIGN 0,0 10,0\nLAYERS sand\nGAP 50\nSECTION 0 0,-12 10,-12\n")
+    expect send("a", "SECTION 10 0,-12 10,deep\n").starts_with("ERR bad_number ")
+    expect send("a", "SECTION 20 0,-12 10,-1") == ""
+    expect send("a", "2\n").contains("\nTOTAL add=2400 remove=0 ")
+  })
+}
+
+test "a browser's request gets no reply" with scenarios {
+  with_server(() => {
+    expect send_last("a", "POST / HTTP/1.1\r\nHost: a\r\n\r\nGAP 5\n") == ""
+  })
+}

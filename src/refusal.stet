@@ -1,6 +1,7 @@
 // Why a line was refused. The client gets "ERR", the case's name and its advice.
 pub table Refusal | advice: Str {
   unknown_command | "the commands are DESIGN, LAYERS, GAP, SECTION and END"
+  unfinished_line | "the last line had no line ending, so it was not used"
   bad_arguments   | "the command has too many or too few words"
   bad_number      | "a number is in meters, with at most three decimal places"
   bad_point       | "a point is written offset,height"

@@ -4,6 +4,7 @@ import net
 import tasks
 import server/listener
 import ./command
+import ./refusal { Refusal }
 import ./session { Session }
 
 // This has room for the most points that a profile may have, with every digit written out.
@@ -25,7 +26,13 @@ pub fn handle_connection(edit connection: listener.Connection) {
   var session = Session.new()
   loop {
     connection.mark_idle()  // A shutdown doesn't wait for a connection that is between requests.
-    line = connection.read_line(max_line_size).utf8_lossy()
+    bytes = connection.read_line(max_line_size) catch :closed {
+      // A section that was cut short could still parse, so a line only counts once it has ended.
+      if connection.buffered_size() > 0 { connection.send(Refusal.unfinished_line.reply()) }
+      return
+    }
+
+    line = bytes.utf8_lossy()
     if line.is_blank() { continue }
     reply = respond_off_core(edit session, line)
     connection.send_while_reading(reply.text, max_read_ahead)

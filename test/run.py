@@ -57,6 +57,16 @@ def check_many_clients():
         assert list(pool.map(volume, range(100))) == [1_000 * height for height in range(100)]
 
 
+def check_unfinished_line():
+    with socket.create_connection(("127.0.0.1", PORT), timeout=60) as connection:
+        connection.sendall(b"DESIGN 0,1 10,1\nLAYERS sand\nGAP 50\nSECTION 0 0,-12 10,-1")
+        connection.shutdown(socket.SHUT_WR)
+        replies = connection.makefile().read().splitlines()
+    assert replies == ["OK"] * 3 + [
+        "ERR unfinished_line the last line had no line ending, so it was not used"
+    ]
+
+
 command = [os.environ["PROGRAM"], "--listen", f"127.0.0.1:{PORT}"]
 with subprocess.Popen(command, stdout=subprocess.PIPE) as server:
     try:
@@ -64,6 +74,7 @@ with subprocess.Popen(command, stdout=subprocess.PIPE) as server:
         check_largest_sections()
         check_upload_before_reading()
         check_many_clients()
+        check_unfinished_line()
         server.terminate()
         assert server.wait(10) == 0
     finally:
