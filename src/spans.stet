@@ -55,11 +55,6 @@ pub fn surveyed(ground: Profile, limit: GapLimit) -> Spans {
 
   var spans = Spans {}
   for i in 1..ground.points.size {
-    invariant every span in spans.all { span.to <= ground.points[i - 1].offset }
-    invariant every x: Meters {
-      covers(spans.all, x) == is_sounded(ground.points[..i], limit, x)
-    }
-
     from = ground.points[i - 1].offset
     to = ground.points[i].offset
     if from < to and to - from <= limit { spans.extend(Span { from, to }) }
@@ -104,8 +99,6 @@ pub fn Spans.missing_from(self, whole: Span) -> Spans {
 
   var missing = Spans {}, from = whole.from
   for i, span in @all {
-    invariant from >= whole.from
-    invariant every earlier in missing.all { earlier.to <= from }
     invariant from == if i == 0 { whole.from } else { max(whole.from, @all[i - 1].to) }
     invariant every x: Meters {
       covers(missing.all, x) == (x < from and is_in(whole, x) and not covers(@all[..i], x))

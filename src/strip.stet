@@ -44,15 +44,6 @@ spec fn is_under(low: Line, high: Line) -> Bool {
   low.left <= high.left and low.right <= high.right
 }
 
-// Rounding never lifts a line above one that it's under.
-proof fn stays_under(low: Line, high: Line, at: Nanometers, width: Nanometers) {
-  require 0 <= at <= width and width > 0
-  claim if is_under(low, high) { low.height_at(at, width) <= high.height_at(at, width) }
-
-  prove if is_under(low, high) { low.left * (width - at) <= high.left * (width - at) }
-  prove if is_under(low, high) { low.right * at <= high.right * at }
-}
-
 // `from` is the offset of the left edge.
 pub data Strip { from: Nanometers, width: Nanometers, ground: Line, design: Line } where width > 0
 
@@ -71,8 +62,6 @@ fn Strip.shortfall(self, at: Nanometers, bottom: Nanometers, top: Nanometers) ->
 
   design = @design.height_at(at, @width).clamp(bottom, top)
   ground = @ground.height_at(at, @width).clamp(bottom, top)
-  proof stays_under(@ground, @design, at, @width)
-  proof stays_under(@design, @ground, at, @width)
   design - ground
 }
 

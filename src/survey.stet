@@ -119,7 +119,6 @@ fn add_stretch(
   var stretch = List<Volumes>()
   for i in 0..tallies.size {
     invariant stretch.size == i and tallies.size == (old tallies).size
-    invariant every k in i..tallies.size { tallies[k] == (old tallies)[k] }
     invariant every k in 0..i {
       (old tallies)[k].rounded().add + stretch[k].add == tallies[k].rounded().add
         and (old tallies)[k].rounded().remove + stretch[k].remove == tallies[k].rounded().remove
