@@ -25,7 +25,8 @@ pub fn Survey.add_section(edit self, chainage: Chainage, take ground: Profile) -
   claim fails == (old @last is some(last) and chainage <= last.chainage)
   claim if fails { identical(self, old self) }
 
-  // The next section is compared with this one.
+  // The next section is compared with this one, under the same plan.
+  claim identical(@plan, old @plan)
   claim if succeeds {
     @last is some(kept) and kept.chainage == chainage and every x: Meters {
       covers(kept.covered.all, x)
@@ -33,8 +34,9 @@ pub fn Survey.add_section(edit self, chainage: Chainage, take ground: Profile) -
     }
   }
 
-  // No volume is claimed across a gap that's wider than the limit.
-  claim if succeeds and old @last is some(last) and chainage - last.chainage > @plan.gap_limit {
+  // No volume is claimed before the first section, or across a gap that's wider than the limit.
+  spec is_near = old @last is some(last) and chainage - last.chainage <= old @plan.gap_limit
+  claim if succeeds and not is_near {
     @tallies == old @tallies
       and every layer in result.stretch.layers { layer.add == 0 and layer.remove == 0 }
   }
@@ -52,6 +54,11 @@ pub fn Survey.add_section(edit self, chainage: Chainage, take ground: Profile) -
               and covers(last.covered.all, x)
               and is_sounded(ground.points, @plan.gap_limit, x)))
       }
+  }
+
+  // No stretch takes back what an earlier one reported.
+  claim if succeeds {
+    every layer in result.stretch.layers { layer.add >= 0 and layer.remove >= 0 }
   }
 
   // The running volumes are the rounded tallies, and grow by just what's reported for the stretch.

@@ -51,12 +51,10 @@ fn respond_off_core(edit session: Session, line: Str) -> Reply {
     (next, reply)
   })
 
-  (next, reply) = outcome
-    else fail if listener.is_draining() {
-      listener.EndReason.draining
-    } else {
-      listener.EndReason.full
-    }
+  (next, reply) = outcome else {
+    if listener.is_draining() { fail listener.EndReason.draining }
+    fail listener.EndReason.full
+  }
 
   session = next
   reply
