@@ -22,3 +22,21 @@
 5. A layer's volume is the average of its areas in two neighboring sections times the distance
    between them, and rounding doesn't build up, however many sections I send.
 6. A line that's refused changes nothing in my survey, and nor does anyone else's survey.
+
+## Other rules
+- A gap of exactly the limit is measured across.
+- Ground outside the design's offsets is ignored. A section that misses the design altogether is
+  accepted, and leaves the stretches on both its sides unsurveyed.
+- A volume is never carried past a section. If one has a hole, its two neighbors aren't averaged
+  across it, even if they're within the limit of each other.
+- A refused section is passed over, so the next is averaged with the last one that was accepted.
+- A number with a nonzero digit past the millimeter is refused, and not rounded.
+- Half a cubic meter rounds up. Crossings are placed to the nanometer, so a volume that's within a
+  hair of a half may round either way.
+- A stretch's volume is the growth of the rounded running volume, so two equal stretches may differ
+  by a cubic meter in each layer.
+- Unsurveyed square meters are rounded up, so 0 means that nothing was missed.
+- Ground that only touches the design doesn't cross it. Ground that runs along the design and then
+  changes sides crosses where it leaves. No crossing is reported inside a hole.
+- A layer's name is a letter and then up to 31 letters, digits, `_` or `-`. No two are the same.
+- Commands are in capitals, and blank lines get no reply.

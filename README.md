@@ -1,3 +1,87 @@
 # Fill Between Cross Sections
 
 A TCP server that compares streamed seabed profiles with a reclamation design, and returns running volumes of sand to add and material to remove.
+
+## Running it
+
+    stet build
+    tmp/main --listen 127.0.0.1:9000
+
+Each connection is one survey. Nothing is saved, so if a connection drops, send the survey again. There's no sign-in or encryption.
+
+This sends a survey from bash:
+
+```bash
+exec 3<>/dev/tcp/127.0.0.1/9000
+cat >&3 <<SURVEY
+DESIGN 0,4 60,4 100,-6
+LAYERS sand 0 topping
+GAP 50
+SECTION 0 0,-2 50,-4 100,-4
+SECTION 25 0,-3 50,-5 100,-2
+SECTION 100 0,-3 50,-5 100,-7
+END
+SURVEY
+cat <&3
+```
+
+The second section is 25 m from the first, and its reply is:
+
+    CROSSING offset=87.097
+    AREA sand add=328.806 remove=25.806
+    AREA topping add=272 remove=0
+    LAYER sand add=7685 remove=423 running_add=7685 running_remove=423
+    LAYER topping add=6800 remove=0 running_add=6800 running_remove=0
+    TOTAL add=14485 remove=423 running_add=14485 running_remove=423 running_unsurveyed=0
+    OK
+
+The third is 75 m further on, which is over the limit, so its reply ends:
+
+    UNSURVEYED chainage=25..100 offset=0..100
+    LAYER sand add=0 remove=0 running_add=7685 running_remove=423
+    LAYER topping add=0 remove=0 running_add=6800 running_remove=0
+    TOTAL add=0 remove=0 running_add=14485 running_remove=423 running_unsurveyed=7500
+    OK
+
+## The protocol
+A command is one line of words, ended by LF or CR LF. Numbers are in meters, with up to three decimal places. A *chainage* is a distance along the shore, and an *offset* is a distance across it. Send the first three commands once each, in any order, before any section.
+
+| Command | Meaning |
+|-|-|
+| `DESIGN offset,height …` | The finished profile, which is the same all along the shore. Straight lines join the points. Offsets mustn't decrease, and two points at one offset make a vertical wall. |
+| `LAYERS name [height name] …` | The layers from the bottom up, with the height at which each gives way to the next. |
+| `GAP limit` | The widest gap to measure across, between two sections or two points of a section. |
+| `SECTION chainage offset,height …` | The measured ground, written like the design. Chainages must increase. |
+| `END` | Closes the connection. |
+
+Every reply ends with `OK`, or is the one line `ERR code advice`. A refused line changes nothing, and you may carry on, except after `unknown_command`, `line_too_long`, `unfinished_line`, `timed_out`, `busy` or `shutting_down`, which close the connection. Before its `OK`, a section's reply has these lines:
+
+| Line | Meaning |
+|-|-|
+| `CROSSING` | Each offset at which the ground passes through the design. |
+| `AREA` | Each layer's square meters in this section, over the surveyed part of the design. |
+| `UNSURVEYED` | Each patch since the section before for which no volume is claimed. |
+| `LAYER` | Each layer's whole cubic meters, since the section before and since the first. |
+| `TOTAL` | The sums of the `LAYER` lines, and the square meters of seabed left unsurveyed so far. |
+
+A volume is the average of two neighboring sections' areas times the distance between them. Only the offsets that both sections cover count, so next to a short section or a hole, those areas are smaller than the `AREA` lines.
+
+A profile may have 20,000 points, a line 512 KiB, and a plan 32 layers. Heights may be within ±1,000 m, offsets ±100 km and chainages ±10,000 km. You may send 16 MiB ahead of the replies that you've read. A connection may be silent for an hour, and a line may take a minute to arrive.
+
+## What's proved
+These are about the figures that the server works out. Parsing a line and writing the figures into a reply are only tested.
+
+- Between two sections that are further apart than the limit, no volume is claimed and the running volumes don't change.
+- Between neighboring sections, exactly these offsets of the design are reported as unsurveyed: all of them if the sections are too far apart, and otherwise those that either section lacks close enough points around.
+- Each total is the sum of its layers.
+- Given the areas, a layer's volume to add grows by its areas to add alone, and its volume to remove by its areas to remove alone. Neither ever falls.
+- A layer's running volume is within half a cubic meter of its unrounded sum, and grows by exactly what's reported for the stretch.
+- Where ground and design are both straight, nothing is removed if the ground stays under the design, and nothing is added if it stays over it. The layers cover every height, without overlapping.
+- A refused command leaves the survey as it was.
+
+## What's only tested
+- The areas themselves: cutting a section into straight pieces, that fill and cut don't cancel within a section, how they're split among layers, and that they come from just the offsets that aren't reported as unsurveyed. The resulting volumes and the unsurveyed square meters are compared with an independent model on random surveys.
+- The crossings, and the conversion of units.
+- Connections, timeouts and shutdown, that clients don't affect each other, and the largest inputs.
+
+Overflow and indexes are checked at run time, and a failure would end only its own connection.

@@ -82,3 +82,27 @@ test "a browser's request gets no reply" with scenarios {
     expect send_last("a", "POST / HTTP/1.1\r\nHost: a\r\n\r\nGAP 5\n") == ""
   })
 }
+
+test "the survey in README.md gets the replies that it shows" with scenarios {
+  with_server(() => {
+    _ = send("a", "DESIGN 0,4 60,4 100,-6\nLAYERS sand 0 topping\nGAP 50\n")
+    _ = send("a", "SECTION 0 0,-2 50,-4 100,-4\n")
+    expect send("a", "SECTION 25 0,-3 50,-5 100,-2\n").lines() == [
+      "CROSSING offset=87.097",
+      "AREA sand add=328.806 remove=25.806",
+      "AREA topping add=272 remove=0",
+      "LAYER sand add=7685 remove=423 running_add=7685 running_remove=423",
+      "LAYER topping add=6800 remove=0 running_add=6800 running_remove=0",
+      "TOTAL add=14485 remove=423 running_add=14485 running_remove=423 running_unsurveyed=0",
+      "OK",
+    ]
+    expect send("a", "SECTION 100 0,-3 50,-5 100,-7\n").lines().last_items(5) == [
+      "UNSURVEYED chainage=25..100 offset=0..100",
+      "LAYER sand add=0 remove=0 running_add=7685 running_remove=423",
+      "LAYER topping add=0 remove=0 running_add=6800 running_remove=0",
+      "TOTAL add=0 remove=0 running_add=14485 running_remove=423 running_unsurveyed=7500",
+      "OK",
+    ]
+    expect send_last("a", "END\n") == "OK\n"
+  })
+}
