@@ -31,8 +31,9 @@
   across it, even if they're within the limit of each other.
 - A refused section is passed over, so the next is averaged with the last one that was accepted.
 - A number with a nonzero digit past the millimeter is refused, and not rounded.
-- Half a cubic meter rounds up. Crossings are placed to the nanometer, so a volume that's within a
+- Half a cubic meter rounds up. Areas are measured to the nanometer, so a volume that's within a
   hair of a half may round either way.
+- A crossing is given to the nearest millimeter, and a half goes to the greater offset.
 - A stretch's volume is the growth of the rounded running volume, so two equal stretches may differ
   by a cubic meter in each layer.
 - Unsurveyed square meters are rounded up, so 0 means that nothing was missed.

@@ -140,6 +140,19 @@ test "the ground can cross at a wall, but not in a hole in the survey" {
   expect session.ask("CROSSING", "0 0,0 20,0 50,-9 60,-9") == ["offset=10"]
 }
 
+test "a crossing is on the nearest millimeter, even where the lines are nearly parallel" {
+  var session = start("0,0 90000,0.001", gap: "90000")
+  expect session.ask("CROSSING", "0 30000,0 60000,0.001") == ["offset=45000"]
+
+  // The ground dips under the design by much less than a nanometer.
+  expect session.ask("CROSSING", "1 0,0.001 0.001,0 10,0.001") == ["offset=0.001", "offset=0.001"]
+}
+
+test "a crossing that's halfway between two millimeters rounds up" {
+  var session = start("0,0 3,1")
+  expect session.ask("CROSSING", "0 1,0.333 1.001,0.334") == ["offset=1.001"]
+}
+
 test "ground that's built to a sloping design needs no work, wherever it was measured" {
   var session = start("0,0 21,-7")
   _ = session.send("SECTION 0 0,0 0.003,-0.001 6,-2 21,-7")

@@ -9,10 +9,6 @@ pub type Nanometers = Int
 
 pub fn nanometers(length: Meters) -> Nanometers { length.units * 1_000_000 }
 
-fn nearest_millimeter(length: Nanometers) -> Meters {
-  Meters.units((length + 500_000).floor_div(1_000_000))
-}
-
 // An area in half square nanometers, so that a trapezoid needs no division.
 pub type Area = i128 where it >= 0
 
@@ -44,8 +40,7 @@ spec fn is_under(low: Line, high: Line) -> Bool {
   low.left <= high.left and low.right <= high.right
 }
 
-// `from` is the offset of the left edge.
-pub data Strip { from: Nanometers, width: Nanometers, ground: Line, design: Line } where width > 0
+pub data Strip { width: Nanometers, ground: Line, design: Line } where width > 0
 
 // How far from the strip's left edge two lines pass through each other, if they do so inside it.
 fn Strip.crossing(self, a: Line, b: Line) -> Nanometers? {
@@ -99,27 +94,4 @@ pub fn Strip.areas_in(self, layer: Layer) -> Areas {
   }
 
   areas
-}
-
-// The offsets at which the ground passes from one side of the design to the other, given strips
-// from left to right. If it runs along the design on the way, it crosses where it leaves.
-pub fn crossings(strips: [Strip]) -> List<Meters> {
-  // `side` is 1 if the ground was last seen above the design, -1 if below, and 0 if neither.
-  var found = List<Meters>(), side = 0
-  for i, strip in strips {
-    // Nobody knows where the ground crosses in a hole in the survey.
-    if i > 0 and strips[i - 1].from + strips[i - 1].width < strip.from { side = 0 }
-
-    left = (strip.ground.left - strip.design.left).sign()
-    right = (strip.ground.right - strip.design.right).sign()
-    first_side = if left != 0 { left } else { right }
-    if side * first_side < 0 { found.push(nearest_millimeter(strip.from)) }
-    if strip.crossing(strip.ground, strip.design) is some(at) {
-      found.push(nearest_millimeter(strip.from + at))
-    }
-
-    if right != 0 { side = right } else if left != 0 { side = left }
-  }
-
-  found
 }

@@ -6,7 +6,7 @@ fn line(left: Meters, right: Meters) -> Line {
 
 // Returns the square meters to add and to remove, in a strip that's 10 m wide.
 fn measure(ground: Line, design: Line, bottom: Height = -1_000, top: Height = 1_000) -> Text {
-  strip = Strip { from: 0, width: nanometers(10), ground, design }
+  strip = Strip { width: nanometers(10), ground, design }
   areas = strip.areas_in(Layer { name: "sand", bottom, top })
   "{in_square_meters(areas.add)} {in_square_meters(areas.remove)}"
 }
@@ -41,7 +41,6 @@ test "both lines may pass right through a layer" {
 test "a boundary shares out an area, and loses none" (heights: [Height; 4], boundary: Height) {
   if not -1_000 < boundary < 1_000 { return }  // A layer can't be empty.
   strip = Strip {
-    from: 0,
     width: nanometers(10),
     ground: line(heights[0], heights[1]),
     design: line(heights[2], heights[3]),

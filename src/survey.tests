@@ -1,5 +1,5 @@
-// Compares the server's replies with a slow model, on random surveys. The model works another way,
-// by clipping polygons in floating point, and calls none of the server's code.
+// Compares each line of the server's replies with a slow model, on random surveys. The model works
+// another way, by clipping polygons and meeting lines, and calls none of the server's code.
 import random
 import ./command
 import ./session { Session }
@@ -9,6 +9,8 @@ data Spot { x: F64, y: F64 }
 data Segment { a: Spot, b: Spot }
 
 fn Segment.y_at(self, x: F64) -> F64 { @a.y + (@b.y - @a.y) * (x - @a.x) / (@b.x - @a.x) }
+
+fn Segment.width(self) -> F64 { @b.x - @a.x }
 
 fn segments(line: [Spot]) -> List<Segment> {
   List.filled_by(line.size - 1, i => Segment { a: line[i], b: line[i + 1] })
@@ -42,14 +44,15 @@ fn area_between(floor: Segment, roof: Segment, low: Spot, high: Spot) -> F64 {
   area
 }
 
-// `levels` has the bottom of each layer and the top of the last. The totals are in m³ and m².
+// `levels` has the bottom of each layer and the top of the last. The totals are in m³ and mm².
 type Model {
   design: List<Spot>,
+  names: List<Text>,
   levels: List<F64>,
   limit: F64,
   add: List<F64>,
   remove: List<F64>,
-  unsurveyed: F64 = 0.0,
+  unsurveyed: i128 = 0,
 }
 
 fn Model.add_stretch(edit self, start: [Spot], end: [Spot], length: F64) {
@@ -74,7 +77,93 @@ fn Model.add_stretch(edit self, start: [Spot], end: [Spot], length: F64) {
     }
   }
 
-  @unsurveyed += missing * length / 1e6
+  @unsurveyed += whole(missing) * whole(length)
+}
+
+// One section's square meters to add and to remove in a layer.
+fn Model.areas(self, ground: [Spot], layer: Size) -> (F64, F64) {
+  var add = 0.0, remove = 0.0
+  for design in segments(@design) {
+    for bed in segments(ground) {
+      low = Spot { x: max(design.a.x, bed.a.x), y: @levels[layer] }
+      high = Spot { x: min(design.b.x, bed.b.x), y: @levels[layer + 1] }
+      if bed.width() > @limit or low.x >= high.x { continue }
+      add += area_between(bed, design, low, high) / 1e6
+      remove += area_between(design, bed, low, high) / 1e6
+    }
+  }
+
+  (add, remove)
+}
+
+fn Model.knows_ground(self, ground: [Spot], x: F64) -> Bool {
+  segments(ground).any(bed => bed.a.x < x < bed.b.x and bed.width() <= @limit)
+}
+
+// The ranges of offsets that get no volume. Nothing changes between one point and the next, so
+// it's enough to look at the middle.
+fn Model.patches(self, start: [Spot], end: [Spot], length: F64) -> List<(F64, F64)> {
+  (first, last) = (@design[0].x, @design[@design.size - 1].x)
+  var edges = (@design + start + end).map(p => p.x.clamp(first, last)).sorted_by(x => x)
+  edges.dedup()
+
+  var patches = List<(F64, F64)>()
+  for i in 1..edges.size {
+    middle = (edges[i - 1] + edges[i]) / 2.0
+    if length <= @limit and @knows_ground(start, middle) and @knows_ground(end, middle) { continue }
+    if patches.last() is some((from, to)) and to == edges[i - 1] {
+      patches[patches.size - 1] = (from, edges[i])
+    } else {
+      patches.push((edges[i - 1], edges[i]))
+    }
+  }
+
+  patches
+}
+
+fn whole(millimeters: F64) -> i128 { millimeters.to_int() else panic("it's too large") }
+
+// The endless line through a segment, on which y * run == rise * x + base.
+data Equation { run: i128, rise: i128, base: i128 }
+
+fn Segment.equation(self) -> Equation {
+  base = whole(@a.y) * whole(@b.x) - whole(@b.y) * whole(@a.x)
+  Equation { run: whole(@width()), rise: whole(@b.y - @a.y), base }
+}
+
+// Where two segments overlap, the offsets from which the ground is above (1), below (-1) or on (0)
+// the design. This is exact, but for rounding the offsets to millimeters.
+fn sides(bed: Segment, design: Segment) -> List<(i128, i128)> {
+  (left, right) = (whole(max(bed.a.x, design.a.x)), whole(min(bed.b.x, design.b.x)))
+  if left >= right { return [] }
+  (g, d) = (bed.equation(), design.equation())
+  steeper = g.rise * d.run - d.rise * g.run
+  higher = g.base * d.run - d.base * g.run
+  if steeper == 0 { return [(left, i128(higher.sign()))] }
+
+  // The lines meet at the offset `meet / per`, and to its right the steeper one is on top.
+  after = i128(steeper.sign())
+  (meet, per) = (-higher * after, steeper.abs())
+  if meet <= left * per { return [(left, after)] }
+  if meet >= right * per { return [(left, -after)] }
+  [(left, -after), ((2 * meet + per).floor_div(2 * per), after)]
+}
+
+fn Model.crossings(self, ground: [Spot]) -> List<F64> {
+  var found = List<F64>(), last_side: i128 = 0
+  for bed in segments(ground) {
+    if bed.width() > @limit {
+      last_side = 0
+      continue
+    }
+
+    for (from, side) in segments(@design).flat_map(design => sides(bed, design)) {
+      if side * last_side < 0 { found.push(F64(Int(from))) }
+      if side != 0 { last_side = side }
+    }
+  }
+
+  found
 }
 
 // Half of the lengths are whole meters, so that points, heights and limits often tie.
@@ -96,57 +185,115 @@ fn meters(millimeters: F64) -> Text { (millimeters / 1_000.0).to_fixed(3) }
 
 fn points_text(line: [Spot]) -> Text { line.map(p => "{meters(p.x)},{meters(p.y)}").join(" ") }
 
-fn field(line: Str, key: Str) -> Int {
-  line.words().filter_map(word => word.strip_prefix("{key}="))[0].to_int() else panic("not whole")
+// The same, as a reply writes it.
+fn short(millimeters: F64) -> Text { meters(millimeters).without_trailing_zeros() }
+
+fn field_text(line: Str, key: Str) -> Str {
+  line.words().filter_map(word => word.strip_prefix("{key}="))[0]
 }
 
-test "random surveys agree with the model, and their volumes add up" (seed: u64) {
-  var rng = random.new(seed), levels: List<F64> = [-1e6], layers = "LAYERS base", height = -7_000.0
+fn field(line: Str, key: Str) -> Int { field_text(line, key).to_int() else panic("not whole") }
+
+fn lines_of(reply: Str, kind: Str) -> List<Str> {
+  reply.lines().filter(line => line.starts_with("{kind} "))
+}
+
+// A reply has its kinds of line in this order, and no others.
+fn check_order(reply: Str) {
+  kinds = ["CROSSING", "AREA", "UNSURVEYED", "LAYER", "TOTAL"]
+  expect reply == kinds.flat_map(kind => lines_of(reply, kind)).join("\n") + "\nOK\n"
+}
+
+fn Model.check_crossings(self, reply: Str, ground: [Spot]) {
+  expect lines_of(reply, "CROSSING").join("\n")
+    == @crossings(ground).map(x => "CROSSING offset={short(x)}").join("\n")
+}
+
+fn Model.check_areas(self, reply: Str, ground: [Spot]) {
+  rows = lines_of(reply, "AREA")
+  expect rows.size == @names.size
+  for layer, row in rows {
+    expect row.starts_with("AREA {@names[layer]} ")
+    (add, remove) = @areas(ground, layer)
+    for (key, exact) in [("add", add), ("remove", remove)] {
+      area = field_text(row, key).to_float() else panic("not a number")
+      expect (area - exact).abs() <= 0.000501
+    }
+  }
+}
+
+// `sums` adds up what has been reported for each layer's stretches.
+fn Model.check_volumes(self, reply: Str, edit sums: Map<(Size, Text), Int>) {
+  rows = lines_of(reply, "LAYER")
+  [total] = lines_of(reply, "TOTAL") else panic("not one total")
+  expect rows.size == @names.size
+  for key in ["add", "remove", "running_add", "running_remove"] {
+    expect rows.sum(row => field(row, key)) == field(total, key)
+  }
+
+  for layer, row in rows {
+    expect row.starts_with("LAYER {@names[layer]} ")
+    for (key, exact) in [("add", @add[layer]), ("remove", @remove[layer])] {
+      edit sum = sums.get_or_insert((layer, "{key}"), 0)
+      sum += field(row, key)
+      expect field(row, "running_{key}") == sum
+      expect (F64(sum) - exact).abs() <= 0.50001
+    }
+  }
+
+  expect field(total, "running_unsurveyed") == (@unsurveyed + 999_999) / 1_000_000
+}
+
+fn random_plan(edit rng: random.Rng) -> Model {
+  var levels: List<F64> = [-1e6], names: List<Text> = ["base"], height = -7_000.0
   for i in 0..rng.below(5) {
     height += 1_000.0 + random_length(edit rng, 4)
     levels.push(height)
-    layers.add(" {meters(height)} lift{i}")
+    names.push("lift{i}")
   }
 
   zeros = levels.map(_ => 0.0)
-  var model = Model {
+  Model {
     design: random_line(edit rng),
+    names,
     levels: levels + [1e6],
     limit: 8_000.0 + random_length(edit rng, 6),
     add: zeros,
     remove: zeros,
   }
+}
 
-  var session = Session.new()
-  for line in ["DESIGN {points_text(model.design)}", layers, "GAP {meters(model.limit)}"] {
-    expect session.run(command.parse(line)) == "OK\n"
-  }
+fn Model.plan_lines(self) -> List<Text> {
+  var layers = "LAYERS {@names[0]}"
+  for i in 1..@names.size { layers.add(" {meters(@levels[i])} {@names[i]}") }
+  ["DESIGN {points_text(@design)}", layers, "GAP {meters(@limit)}"]
+}
+
+test "random surveys agree with the model, and their volumes add up" (seed: u64) {
+  var rng = random.new(seed), model = random_plan(edit rng), session = Session.new()
+  for line in model.plan_lines() { expect session.run(command.parse(line)) == "OK\n" }
 
   var chainage = -20_000.0, previous = List<Spot>(), sums = Map<(Size, Text), Int>()
   for _ in 0..8 {
     length = 1_000.0 + random_length(edit rng, 12)
+    stretch = "chainage={short(chainage)}..{short(chainage + length)}"
     chainage += length
     ground = random_line(edit rng)
-    if not previous.is_empty() { model.add_stretch(previous, ground, length) }
+    var patches = List<(F64, F64)>()
+    if not previous.is_empty() {
+      model.add_stretch(previous, ground, length)
+      patches = model.patches(previous, ground, length)
+    }
+
     previous = ground
-
     reply = session.run(command.parse("SECTION {meters(chainage)} {points_text(ground)}"))
-    rows = reply.lines().filter(line => line.starts_with("LAYER "))
-    [total] = reply.lines().filter(line => line.starts_with("TOTAL ")) else panic("not one total")
-    expect rows.size == levels.size
-    for key in ["add", "remove", "running_add", "running_remove"] {
-      expect rows.sum(row => field(row, key)) == field(total, key)
-    }
-
-    for layer, row in rows {
-      for (key, exact) in [("add", model.add[layer]), ("remove", model.remove[layer])] {
-        edit sum = sums.get_or_insert((layer, "{key}"), 0)
-        sum += field(row, key)
-        expect field(row, "running_{key}") == sum
-        expect (F64(sum) - exact).abs() <= 0.50001
-      }
-    }
-
-    expect -1e-7 < F64(field(total, "running_unsurveyed")) - model.unsurveyed < 1.0
+    check_order(reply)
+    model.check_crossings(reply, ground)
+    model.check_areas(reply, ground)
+    model.check_volumes(reply, edit sums)
+    expect lines_of(reply, "UNSURVEYED").join("\n")
+      == patches
+        .map(((from, to)) => "UNSURVEYED {stretch} offset={short(from)}..{short(to)}")
+        .join("\n")
   }
 }
