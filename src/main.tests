@@ -1,6 +1,7 @@
 // These tests run the real main on a simulated network and clock.
 import tasks
 import server/scenarios { checkpoint, send_sigterm, wait, write_bytes }
+import ./model
 
 fn with_server(scenario: fn()) {
   scenarios.run(main, settings: ["--listen", "127.0.0.1:8090"], scenario)
@@ -65,6 +66,14 @@ test "clients that survey at once each get their own volumes" with scenarios {
     }))
 
     for i, reply in replies { expect reply.contains("\nTOTAL add={100 * i} remove=0 ") }
+  })
+}
+
+test "random surveys that run at once each agree with the model" (seed: u64) with scenarios {
+  with_server(() => {
+    _ = simulate(only: [], () => tasks.map_index(3, i => {
+      model.check_random_survey(seed +% u64(i), line => send("client-{i}", "{line}\n"))
+    }))
   })
 }
 

@@ -1,8 +1,6 @@
 // Compares each line of the server's replies with a slow model, on random surveys. The model works
 // another way, by clipping polygons and meeting lines, and calls none of the server's code.
 import random
-import ./command
-import ./session { Session }
 
 // The model's lengths are in millimeters.
 data Spot { x: F64, y: F64 }
@@ -269,9 +267,66 @@ fn Model.plan_lines(self) -> List<Text> {
   ["DESIGN {points_text(@design)}", layers, "GAP {meters(@limit)}"]
 }
 
-test "random surveys agree with the model, and their volumes add up" (seed: u64) {
-  var rng = random.new(seed), model = random_plan(edit rng), session = Session.new()
-  for line in model.plan_lines() { expect session.run(command.parse(line)) == "OK\n" }
+// Sends a line that has to be refused. The model never hears of it.
+fn check_refusal(line: Str, code: Str, send: fn(Str) -> Text) {
+  reply = send(line)
+  expect reply.starts_with("ERR {code} ") and reply.lines().size == 1
+}
+
+// Most of these are good until their last word, so a server that had begun on one would show it.
+fn send_bad_line(edit rng: random.Rng, chainage: F64, send: fn(Str) -> Text) {
+  points = points_text(random_line(edit rng))
+  start = if rng.below(3) == 0 { "DESIGN" } else { "SECTION {meters(chainage)}" }
+  lines: List<(Text, Text)> = [
+    ("{start} {points} 100000", "bad_point"),
+    ("{start} {points} 100000,deep", "bad_number"),
+    ("{start} {points} 100000,0.0001", "bad_number"),
+    ("{start} {points} 100000,1000.001", "out_of_range"),
+    ("{start} {points} -100000,0", "offset_order"),
+    ("{start} 5,0 5,1", "no_width"),
+    ("SECTION 10000000.001 {points}", "out_of_range"),
+    ("LAYERS sand 1 rock 1 soil", "layer_order"),
+    ("LAYERS sand 1 sand", "same_name"),
+    ("LAYERS sand 1 2", "bad_name"),
+    ("GAP 0", "out_of_range"),
+    ("GAP 5 5", "bad_arguments"),
+    ("END now", "bad_arguments"),
+  ]
+  (line, code) = lines[rng.below(lines.size)]
+  check_refusal(line, code, send)
+}
+
+// Sends the plan's lines in any order, with lines that have to be refused between them.
+fn Model.send_plan(self, edit rng: random.Rng, send: fn(Str) -> Text) {
+  lines = @plan_lines()
+  others = random_plan(edit rng).plan_lines()
+  var order = [0, 1, 2]
+  rng.shuffle(edit order)
+  for i in order {
+    send_bad_line(edit rng, 0.0, send)
+    check_refusal("SECTION 0 {points_text(@design)}", "no_plan", send)
+    expect send(lines[i]) == "OK\n"
+    check_refusal(others[i], "already_set", send)
+  }
+}
+
+// Sends a line that has to be refused, if the last section was at `chainage`.
+fn send_refused_line(edit rng: random.Rng, chainage: F64, send: fn(Str) -> Text) {
+  distance = random_length(edit rng, 3)
+  match rng.below(3) {
+    0 => send_bad_line(edit rng, chainage + distance, send)
+    1 => check_refusal(random_plan(edit rng).plan_lines()[rng.below(3)], "already_set", send)
+    else => {
+      line = "SECTION {meters(chainage - distance)} {points_text(random_line(edit rng))}"
+      check_refusal(line, "chainage_order", send)
+    }
+  }
+}
+
+// `send` gives the server a line, and returns its reply.
+pub fn check_random_survey(seed: u64, send: fn(Str) -> Text) {
+  var rng = random.new(seed), model = random_plan(edit rng)
+  model.send_plan(edit rng, send)
 
   var chainage = -20_000.0, previous = List<Spot>(), sums = Map<(Size, Text), Int>()
   for _ in 0..8 {
@@ -286,7 +341,7 @@ test "random surveys agree with the model, and their volumes add up" (seed: u64)
     }
 
     previous = ground
-    reply = session.run(command.parse("SECTION {meters(chainage)} {points_text(ground)}"))
+    reply = send("SECTION {meters(chainage)} {points_text(ground)}")
     check_order(reply)
     model.check_crossings(reply, ground)
     model.check_areas(reply, ground)
@@ -295,5 +350,7 @@ test "random surveys agree with the model, and their volumes add up" (seed: u64)
       == patches
         .map(((from, to)) => "UNSURVEYED {stretch} offset={short(from)}..{short(to)}")
         .join("\n")
+
+    for _ in 0..rng.below(3) { send_refused_line(edit rng, chainage, send) }
   }
 }
