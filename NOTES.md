@@ -31,8 +31,10 @@
   across it, even if they're within the limit of each other.
 - A refused section is passed over, so the next is averaged with the last one that was accepted.
 - A number with a nonzero digit past the millimeter is refused, and not rounded.
-- Half a cubic meter rounds up. Areas are measured to the nanometer, so a volume that's within a
-  hair of a half may round either way.
+- Areas are measured to the nanometer. So a layer's area may be out by 2 nm times the design's width,
+  plus 1 nm times all that ground and design rise and fall. The first part comes to at most 2 m³ for
+  each 1,000 km² of site, however many sections there are.
+- Half a cubic meter rounds up, though a volume that's within that error of a half may go either way.
 - A crossing is given to the nearest millimeter, and a half goes to the greater offset.
 - A stretch's volume is the growth of the rounded running volume, so two equal stretches may differ
   by a cubic meter in each layer.

@@ -44,6 +44,7 @@ fn area_between(floor: Segment, roof: Segment, low: Spot, high: Spot) -> F64 {
 
 // `levels` has the bottom of each layer and the top of the last. The totals are in m³ and mm².
 type Model {
+  site: Site,
   design: List<Spot>,
   names: List<Text>,
   levels: List<F64>,
@@ -51,6 +52,7 @@ type Model {
   add: List<F64>,
   remove: List<F64>,
   unsurveyed: i128 = 0,
+  volume_hair: F64 = 0.0,
 }
 
 fn Model.add_stretch(edit self, start: [Spot], end: [Spot], length: F64) {
@@ -76,6 +78,16 @@ fn Model.add_stretch(edit self, start: [Spot], end: [Spot], length: F64) {
   }
 
   @unsurveyed += whole(missing) * whole(length)
+  if length <= @limit {
+    @volume_hair += (@area_hair(start) + @area_hair(end)) / 2.0 * length / 1e3
+  }
+}
+
+// The square meters by which NOTES.md lets an area be out, for being measured to the nanometer.
+fn Model.area_hair(self, ground: [Spot]) -> F64 {
+  var lengths = 2.0 * (@design[@design.size - 1].x - @design[0].x)
+  for each in segments(@design) + segments(ground) { lengths += (each.b.y - each.a.y).abs() }
+  lengths / 1e3 * 1e-9
 }
 
 // One section's square meters to add and to remove in a layer.
@@ -164,16 +176,42 @@ fn Model.crossings(self, ground: [Spot]) -> List<F64> {
   found
 }
 
-// Half of the lengths are whole meters, so that points, heights and limits often tie.
-fn random_length(edit rng: random.Rng, meters: Size) -> F64 {
-  F64(rng.below(meters) * 1_000 + if rng.below(2) == 0 { 0 } else { rng.below(1_000) })
+// A site is about 120 steps across, 12 steps high and 110 steps long. `left` is its least offset,
+// and its sections come after `start`.
+pub data Site { across: F64, up: F64, along: F64, left: F64, start: F64 }
+
+pub const small_site: Site = Site {
+  across: 1_000.0,
+  up: 1_000.0,
+  along: 1_000.0,
+  left: -15_000.0,
+  start: -20_000.0,
 }
 
-fn random_line(edit rng: random.Rng) -> List<Spot> {
-  var line = List<Spot>(), x = random_length(edit rng, 10) - 15_000.0
+// Each side is anything from a few millimeters to nearly all that the protocol allows, so a site
+// may be a cliff or almost flat, and it may be anywhere.
+pub fn random_site(seed: u64) -> Site {
+  var rng = random.new(seed)
+  across = [1.0, 1_000.0, 50_000.0, 1_650_000.0][rng.below(4)]
+  up = [1.0, 1_000.0, 166_000.0][rng.below(3)]
+  along = if rng.below(2) == 0 { across } else { [1.0, 20_000.0, 180e6][rng.below(3)] }
+  left = random_below(edit rng, 2e8 - 120.0 * across) - 1e8
+  start = random_below(edit rng, 2e10 - 110.0 * along) - 1e10 + 3.0 * along
+  Site { across, up, along, left, start }
+}
+
+fn random_below(edit rng: random.Rng, limit: F64) -> F64 { F64(rng.below(Int(whole(limit)))) }
+
+// Half of the lengths are whole steps, so that points, heights and limits often tie.
+fn random_length(edit rng: random.Rng, steps: Size, step: F64) -> F64 {
+  F64(rng.below(steps)) * step + if rng.below(2) == 0 { 0.0 } else { random_below(edit rng, step) }
+}
+
+fn random_line(edit rng: random.Rng, site: Site) -> List<Spot> {
+  var line = List<Spot>(), x = site.left + random_length(edit rng, 10, site.across)
   for i in 0..2 + rng.below(9) {
-    line.push(Spot { x, y: random_length(edit rng, 12) - 6_000.0 })
-    x += random_length(edit rng, 12) + if i == 0 { 1_000.0 } else { 0.0 }
+    line.push(Spot { x, y: random_length(edit rng, 12, site.up) - 6.0 * site.up })
+    x += random_length(edit rng, 12, site.across) + if i == 0 { site.across } else { 0.0 }
   }
 
   line
@@ -215,7 +253,7 @@ fn Model.check_areas(self, reply: Str, ground: [Spot]) {
     (add, remove) = @areas(ground, layer)
     for (key, exact) in [("add", add), ("remove", remove)] {
       area = field_text(row, key).to_float() else panic("not a number")
-      expect (area - exact).abs() <= 0.000501
+      expect (area - exact).abs() <= 0.0005 + @area_hair(ground)
     }
   }
 }
@@ -229,33 +267,37 @@ fn Model.check_volumes(self, reply: Str, edit sums: Map<(Size, Text), Int>) {
     expect rows.sum(row => field(row, key)) == field(total, key)
   }
 
+  hair = if @site == small_site { min(@volume_hair, 0.00001) } else { @volume_hair }
   for layer, row in rows {
     expect row.starts_with("LAYER {@names[layer]} ")
     for (key, exact) in [("add", @add[layer]), ("remove", @remove[layer])] {
       edit sum = sums.get_or_insert((layer, "{key}"), 0)
       sum += field(row, key)
       expect field(row, "running_{key}") == sum
-      expect (F64(sum) - exact).abs() <= 0.50001
+      expect (F64(sum) - exact).abs() <= 0.5 + hair
     }
   }
 
   expect field(total, "running_unsurveyed") == (@unsurveyed + 999_999) / 1_000_000
 }
 
-fn random_plan(edit rng: random.Rng) -> Model {
-  var levels: List<F64> = [-1e6], names: List<Text> = ["base"], height = -7_000.0
+fn random_plan(edit rng: random.Rng, site: Site) -> Model {
+  var levels: List<F64> = [-1e6], names: List<Text> = ["base"], height = -7.0 * site.up
   for i in 0..rng.below(5) {
-    height += 1_000.0 + random_length(edit rng, 4)
+    height += site.up + random_length(edit rng, 4, site.up)
+    if height >= 1e6 { break }
     levels.push(height)
     names.push("lift{i}")
   }
 
   zeros = levels.map(_ => 0.0)
+  step = max(site.across, site.along)
   Model {
-    design: random_line(edit rng),
+    site,
+    design: random_line(edit rng, site),
     names,
     levels: levels + [1e6],
-    limit: 8_000.0 + random_length(edit rng, 6),
+    limit: 8.0 * step + random_length(edit rng, 6, step),
     add: zeros,
     remove: zeros,
   }
@@ -274,8 +316,8 @@ fn check_refusal(line: Str, code: Str, send: fn(Str) -> Text) {
 }
 
 // Most of these are good until their last word, so a server that had begun on one would show it.
-fn send_bad_line(edit rng: random.Rng, chainage: F64, send: fn(Str) -> Text) {
-  points = points_text(random_line(edit rng))
+fn send_bad_line(edit rng: random.Rng, site: Site, chainage: F64, send: fn(Str) -> Text) {
+  points = points_text(random_line(edit rng, site))
   start = if rng.below(3) == 0 { "DESIGN" } else { "SECTION {meters(chainage)}" }
   lines: List<(Text, Text)> = [
     ("{start} {points} 100000", "bad_point"),
@@ -299,11 +341,11 @@ fn send_bad_line(edit rng: random.Rng, chainage: F64, send: fn(Str) -> Text) {
 // Sends the plan's lines in any order, with lines that have to be refused between them.
 fn Model.send_plan(self, edit rng: random.Rng, send: fn(Str) -> Text) {
   lines = @plan_lines()
-  others = random_plan(edit rng).plan_lines()
+  others = random_plan(edit rng, @site).plan_lines()
   var order = [0, 1, 2]
   rng.shuffle(edit order)
   for i in order {
-    send_bad_line(edit rng, 0.0, send)
+    send_bad_line(edit rng, @site, 0.0, send)
     check_refusal("SECTION 0 {points_text(@design)}", "no_plan", send)
     expect send(lines[i]) == "OK\n"
     check_refusal(others[i], "already_set", send)
@@ -311,29 +353,29 @@ fn Model.send_plan(self, edit rng: random.Rng, send: fn(Str) -> Text) {
 }
 
 // Sends a line that has to be refused, if the last section was at `chainage`.
-fn send_refused_line(edit rng: random.Rng, chainage: F64, send: fn(Str) -> Text) {
-  distance = random_length(edit rng, 3)
+fn send_refused_line(edit rng: random.Rng, site: Site, chainage: F64, send: fn(Str) -> Text) {
+  distance = random_length(edit rng, 3, site.along)
   match rng.below(3) {
-    0 => send_bad_line(edit rng, chainage + distance, send)
-    1 => check_refusal(random_plan(edit rng).plan_lines()[rng.below(3)], "already_set", send)
+    0 => send_bad_line(edit rng, site, chainage + distance, send)
+    1 => check_refusal(random_plan(edit rng, site).plan_lines()[rng.below(3)], "already_set", send)
     else => {
-      line = "SECTION {meters(chainage - distance)} {points_text(random_line(edit rng))}"
+      line = "SECTION {meters(chainage - distance)} {points_text(random_line(edit rng, site))}"
       check_refusal(line, "chainage_order", send)
     }
   }
 }
 
 // `send` gives the server a line, and returns its reply.
-pub fn check_random_survey(seed: u64, send: fn(Str) -> Text) {
-  var rng = random.new(seed), model = random_plan(edit rng)
+pub fn check_random_survey(seed: u64, site: Site, send: fn(Str) -> Text) {
+  var rng = random.new(seed), model = random_plan(edit rng, site)
   model.send_plan(edit rng, send)
 
-  var chainage = -20_000.0, previous = List<Spot>(), sums = Map<(Size, Text), Int>()
+  var chainage = site.start, previous = List<Spot>(), sums = Map<(Size, Text), Int>()
   for _ in 0..8 {
-    length = 1_000.0 + random_length(edit rng, 12)
+    length = site.along + random_length(edit rng, 12, site.along)
     stretch = "chainage={short(chainage)}..{short(chainage + length)}"
     chainage += length
-    ground = random_line(edit rng)
+    ground = random_line(edit rng, site)
     var patches = List<(F64, F64)>()
     if not previous.is_empty() {
       model.add_stretch(previous, ground, length)
@@ -351,6 +393,6 @@ pub fn check_random_survey(seed: u64, send: fn(Str) -> Text) {
         .map(((from, to)) => "UNSURVEYED {stretch} offset={short(from)}..{short(to)}")
         .join("\n")
 
-    for _ in 0..rng.below(3) { send_refused_line(edit rng, chainage, send) }
+    for _ in 0..rng.below(3) { send_refused_line(edit rng, site, chainage, send) }
   }
 }

@@ -2,5 +2,11 @@ import ./model
 
 test "random surveys agree with the model, and their volumes add up" (seed: u64) {
   var session = Session.new()
-  model.check_random_survey(seed, line => respond(edit session, line).text)
+  model.check_random_survey(seed, model.small_site, line => respond(edit session, line).text)
+}
+
+test "so do random surveys on sites of every size" (seed: u64, site_seed: u64) {
+  var session = Session.new()
+  site = model.random_site(site_seed)
+  model.check_random_survey(seed, site, line => respond(edit session, line).text)
 }
