@@ -2,6 +2,8 @@
 //
 // Lengths are whole nanometers. Crossings and the heights at them are rounded down to that, and the
 // rest of the arithmetic is exact.
+part proofs/strip
+
 import ./layers { Layer }
 import ./profile { Meters }
 
@@ -42,8 +44,48 @@ spec fn is_under(low: Line, high: Line) -> Bool {
 
 pub data Strip { width: Nanometers, ground: Line, design: Line } where width > 0
 
+// The part of a layer that's above `floor` and below `roof`, in a strip. Its measures are what the
+// areas ought to be. They're multiplied by the width, so that nothing in them is rounded.
+pub spec data Region { floor: Line, roof: Line, bottom: Line, top: Line, width: Int }
+
+pub spec fn Strip.to_add(self, layer: Layer) -> Region {
+  (bottom, top) = (level(nanometers(layer.bottom)), level(nanometers(layer.top)))
+  Region { floor: @ground, roof: @design, bottom, top, width: @width }
+}
+
+pub spec fn Strip.to_remove(self, layer: Layer) -> Region {
+  Region { ..@to_add(layer), floor: @design, roof: @ground }
+}
+
+pub spec fn scaled_height(line: Line, width: Int, at: Int) -> Int {
+  line.left * (width - at) + line.right * at
+}
+
+// This is never negative, so no place can take away from another.
+spec fn Region.thickness(self, at: Int) -> Int {
+  upper = min(scaled_height(@roof, @width, at), scaled_height(@top, @width, at))
+  lower = max(scaled_height(@floor, @width, at), scaled_height(@bottom, @width, at))
+  max(upper - lower, 0)
+}
+
+// The area to the left of `end`, added up one nanometer at a time.
+spec fn Region.area_until(self, end: Int) -> Int {
+  if end <= 0 { 0 } else { @area_until(end - 1) + @thickness(end - 1) + @thickness(end) }
+}
+
+spec fn Region.rise(self) -> Int {
+  (@floor.right - @floor.left).abs() + (@roof.right - @roof.left).abs()
+}
+
+// Whether `area` is right to within a nanometer times the width and half the lines' rise.
+pub spec fn Region.has_area(self, area: Int) -> Bool {
+  (area * @width - @area_until(@width)).abs() <= (2 * @width + @rise()) * @width
+}
+
 // How far from the strip's left edge two lines pass through each other, if they do so inside it.
 fn Strip.crossing(self, a: Line, b: Line) -> Nanometers? {
+  claim splits(a, b, @width, result else @width)
+
   left = a.left - b.left
   right = a.right - b.right
   if left.sign() * right.sign() >= 0 { return none }
@@ -61,6 +103,10 @@ fn Strip.shortfall(self, at: Nanometers, bottom: Nanometers, top: Nanometers) ->
 }
 
 pub fn Strip.areas_in(self, layer: Layer) -> Areas {
+  // Each area is that of its own region, even where the lines cross, so neither cancels the other.
+  claim @to_add(layer).has_area(result.add)
+  claim @to_remove(layer).has_area(result.remove)
+
   // Nothing is removed from ground that's under the design, or added to ground that's over it.
   claim if is_under(@ground, @design) { result.remove == 0 }
   claim if is_under(@design, @ground) { result.add == 0 }
@@ -78,15 +124,29 @@ pub fn Strip.areas_in(self, layer: Layer) -> Areas {
     @crossing(@design, level(top)) else @width,
     @width,
   ]
+  spec unsorted = edges
   edges.sort()
+  prove every edge in edges { 0 <= edge <= @width }
+  prove edges[5] == @width
 
   var areas = Areas {}, from = 0, left = @shortfall(0, bottom, top)
-  for to in edges {
+  for i, to in edges {
+    invariant from == if i == 0 { 0 } else { edges[i - 1] }
+    invariant left == @shortfall(from, bottom, top)
+    invariant @to_add(layer).has_area_until(from, areas.add)
+    invariant @to_remove(layer).has_area_until(from, areas.remove)
     invariant if is_under(@ground, @design) { left >= 0 and areas.remove == 0 }
     invariant if is_under(@design, @ground) { left <= 0 and areas.add == 0 }
 
     if to == from { continue }
     right = @shortfall(to, bottom, top)
+    prove every edge in edges { edge <= from or to <= edge }
+    prove every edge in unsorted { edge <= from or to <= edge }
+    proof straight_between_edges(self, layer, unsorted[..], from, to)
+    proof shortfall_is_thickness(self, layer, from, left)
+    proof shortfall_is_thickness(self, layer, to, right)
+    proof adds_trapezoid(@to_add(layer), from, to, areas.add, max(left, 0), max(right, 0))
+    proof adds_trapezoid(@to_remove(layer), from, to, areas.remove, max(-left, 0), max(-right, 0))
     areas.add += i128(to - from) * (max(left, 0) + max(right, 0))
     areas.remove += i128(to - from) * (max(-left, 0) + max(-right, 0))
     from = to
