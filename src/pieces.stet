@@ -1,7 +1,7 @@
 // Cuts a section into pieces in which ground and design are both straight, and finds where the two
 // cross. A piece keeps the points as they were sent, so nothing in it is rounded.
 import ./profile { Meters, Offset, Point, Profile }
-import ./spans { Span, Spans }
+import ./spans { Span, Spans, covers, is_in, is_within }
 import ./strip { Line, Nanometers, Strip, nanometers }
 
 // Two neighboring points of a profile.
@@ -11,9 +11,25 @@ fn segment_before(profile: Profile, end: Int) -> Segment {
   Segment { left: profile.points[end - 1], right: profile.points[end] }
 }
 
+// Whether the segment is one of the profile's, and reaches right across the span.
+pub spec fn Segment.is_part_of(self, profile: Profile, span: Span) -> Bool {
+  @left.offset <= span.from and span.to <= @right.offset and any i in 1..profile.points.size {
+    profile.points[i - 1] == @left and profile.points[i] == @right
+  }
+}
+
+// Whether `height` is the segment's at that offset, rounded down to a nanometer.
+pub spec fn Segment.has_height(self, at: Offset, height: Int) -> Bool {
+  run = (@right.offset - @left.offset).units
+  climb = (@right.height - @left.height).units * (at - @left.offset).units
+  height * run <= (@left.height.units * run + climb) * 1_000_000 < (height + 1) * run
+}
+
 fn Segment.width(self) -> Meters { @right.offset - @left.offset }
 
 fn Segment.height_at(self, at: Offset) -> Nanometers {
+  claim @has_height(at, result)
+
   line = Line { left: nanometers(@left.height), right: nanometers(@right.height) }
   line.height_at(nanometers(at - @left.offset), nanometers(@width()))
 }
@@ -30,16 +46,72 @@ fn Segment.scaled_height_at(self, at: Offset) -> i128 {
 
 pub data Piece { span: Span, ground: Segment, design: Segment }
 
-// Cuts the spans at every point of either profile. Both profiles have to reach across the spans.
+pub spec fn has_offset(pieces: [Piece], x: Meters) -> Bool {
+  any piece in pieces { is_in(piece.span, x) }
+}
+
+// Cuts the spans at every point of either profile.
 pub fn cut(ground: Profile, design: Profile, within: Spans) -> List<Piece> {
+  proved require is_within(within, ground) and is_within(within, design)
+
+  // Each offset of the spans is in one piece, and no other offset is in any.
+  claim every x: Meters { has_offset(result, x) == covers(within.all, x) }
+  claim every j in 0..result.size {
+    every i in 0..j { result[i].span.to <= result[j].span.from }
+  }
+
+  // A piece has the ground and the design that were sent for its offsets.
+  claim every piece in result {
+    piece.ground.is_part_of(ground, piece.span) and piece.design.is_part_of(design, piece.span)
+  }
+
   // These are the indexes of the first point to the right of `from` in each profile.
   var pieces = List<Piece>(), in_ground = 1, in_design = 1
-  for span in within.all {
+  for k, span in within.all {
+    invariant every piece in pieces {
+      piece.ground.is_part_of(ground, piece.span) and piece.design.is_part_of(design, piece.span)
+    }
+
+    invariant every x: Meters { has_offset(pieces, x) == covers(within.all[..k], x) }
+    invariant every piece in pieces { k > 0 and piece.span.to <= within.all[k - 1].to }
+    invariant in_ground == 1
+      or (k > 0 and ground.points[in_ground - 1].offset <= within.all[k - 1].to)
+    invariant in_design == 1
+      or (k > 0 and design.points[in_design - 1].offset <= within.all[k - 1].to)
+
+    prove covers(within.all, span.from)
     var from = span.from
     while from < span.to {
-      while ground.points[in_ground].offset <= from { in_ground += 1 }
-      while design.points[in_design].offset <= from { in_design += 1 }
+      invariant every piece in pieces {
+        piece.ground.is_part_of(ground, piece.span) and piece.design.is_part_of(design, piece.span)
+      }
+
+      invariant span.from <= from <= span.to
+      invariant every x: Meters {
+        has_offset(pieces, x) == (covers(within.all[..k], x) or span.from <= x < from)
+      }
+
+      invariant every piece in pieces { piece.span.to <= from }
+      invariant ground.points[in_ground - 1].offset <= from
+      invariant design.points[in_design - 1].offset <= from
+
+      while ground.points[in_ground].offset <= from {
+        invariant ground.points[in_ground - 1].offset <= from
+
+        in_ground += 1
+      }
+
+      while design.points[in_design].offset <= from {
+        invariant design.points[in_design - 1].offset <= from
+
+        in_design += 1
+      }
+
+      prove ground.points[in_ground - 1].offset <= from
+        and design.points[in_design - 1].offset <= from
       to = min(span.to, min(ground.points[in_ground].offset, design.points[in_design].offset))
+      prove segment_before(ground, in_ground).is_part_of(ground, Span { from, to })
+      prove segment_before(design, in_design).is_part_of(design, Span { from, to })
       pieces.push(Piece {
         span: Span { from, to },
         ground: segment_before(ground, in_ground),
@@ -53,7 +125,22 @@ pub fn cut(ground: Profile, design: Profile, within: Spans) -> List<Piece> {
   pieces
 }
 
-pub fn Piece.strip(self) -> Strip {
+pub spec fn Piece.is_drawn_by(self, strip: Strip) -> Bool {
+  strip.width == (@span.to - @span.from).units * 1_000_000
+    and @ground.has_height(@span.from, strip.ground.left)
+    and @ground.has_height(@span.to, strip.ground.right)
+    and @design.has_height(@span.from, strip.design.left)
+    and @design.has_height(@span.to, strip.design.right)
+}
+
+pub fn strips(pieces: [Piece]) -> List<Strip> {
+  claim result.size == pieces.size
+  claim every i, piece in pieces { piece.is_drawn_by(result[i]) }
+
+  pieces.map(piece => piece.strip())
+}
+
+fn Piece.strip(self) -> Strip {
   Strip {
     width: nanometers(@span.to - @span.from),
     ground: @ground.over(@span),

@@ -4,6 +4,11 @@ import ./profile { GapLimit, Meters, Offset, Point, Profile }
 pub data Span { from: Offset, to: Offset } where from < to
 
 pub fn extent(profile: Profile) -> Span {
+  // It runs from the least offset of any point to the greatest.
+  claim every point in profile.points { result.from <= point.offset <= result.to }
+  claim any point in profile.points { point.offset == result.from }
+  claim any point in profile.points { point.offset == result.to }
+
   Span { from: profile.points[0].offset, to: profile.points[profile.points.size - 1].offset }
 }
 
@@ -31,6 +36,13 @@ pub spec fn is_sounded(points: [Point], limit: GapLimit, x: Meters) -> Bool {
 // A set of offsets, as spans from left to right.
 pub type Spans { pub readonly all: List<Span> = [] }
   claim is_ordered(@all)
+
+// Whether the profile reaches across all of the spans.
+pub spec fn is_within(spans: Spans, profile: Profile) -> Bool {
+  every x: Meters {
+    if covers(spans.all, x) { is_in(extent(profile), x) }
+  }
+}
 
 pub fn Spans.empty() -> Spans { Spans {} }
 

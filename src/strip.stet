@@ -44,12 +44,13 @@ spec fn is_under(low: Line, high: Line) -> Bool {
 
 pub data Strip { width: Nanometers, ground: Line, design: Line } where width > 0
 
-// The part of a layer that's above `floor` and below `roof`, in a strip. Its measures are what the
-// areas ought to be. They're multiplied by the width, so that nothing in them is rounded.
+// The part of a layer that's above `floor` and below `roof`, in a strip. It says what an area
+// ought to be. Heights in it are multiplied by the width, so that they needn't be rounded.
 pub spec data Region { floor: Line, roof: Line, bottom: Line, top: Line, width: Int }
 
 pub spec fn Strip.to_add(self, layer: Layer) -> Region {
-  (bottom, top) = (level(nanometers(layer.bottom)), level(nanometers(layer.top)))
+  (low, high) = (layer.bottom.units * 1_000_000, layer.top.units * 1_000_000)
+  (bottom, top) = (Line { left: low, right: low }, Line { left: high, right: high })
   Region { floor: @ground, roof: @design, bottom, top, width: @width }
 }
 
@@ -73,14 +74,18 @@ spec fn Region.area_until(self, end: Int) -> Int {
   if end <= 0 { 0 } else { @area_until(end - 1) + @thickness(end - 1) + @thickness(end) }
 }
 
+pub spec fn Region.area(self) -> Int {
+  if @width > 0 { @area_until(@width) / @width } else { 0 }
+}
+
 spec fn Region.rise(self) -> Int {
   (@floor.right - @floor.left).abs() + (@roof.right - @roof.left).abs()
 }
 
-// Whether `area` is right to within a nanometer times the width and half the lines' rise.
-pub spec fn Region.has_area(self, area: Int) -> Bool {
-  (area * @width - @area_until(@width)).abs() <= (2 * @width + @rise()) * @width
-}
+// The area that rounding may cost: a nanometer times the width and half the lines' rise.
+pub spec fn Region.tolerance(self) -> Int { 2 * @width + @rise() }
+
+pub spec fn Region.has_area(self, area: Int) -> Bool { (area - @area()).abs() <= @tolerance() }
 
 // How far from the strip's left edge two lines pass through each other, if they do so inside it.
 fn Strip.crossing(self, a: Line, b: Line) -> Nanometers? {
@@ -153,5 +158,7 @@ pub fn Strip.areas_in(self, layer: Layer) -> Areas {
     left = right
   }
 
+  proof has_whole_area(@to_add(layer), areas.add)
+  proof has_whole_area(@to_remove(layer), areas.remove)
   areas
 }

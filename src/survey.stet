@@ -14,6 +14,7 @@ pub type Survey {
   unsurveyed_area: i128 = 0,  // seen from above, in square millimeters
 }
   claim @tallies.size == @plan.layers.all.size
+  claim if @last is some(last) { last.follows(@plan) }
 
 pub fn Survey.new(take plan: Plan) -> Survey {
   tallies = plan.layers.all.map(_ => Tally())

@@ -136,7 +136,12 @@ proof fn clamps_alike(height: Int, scaled: Int, width: Int, bottom: Int, top: In
 }
 
 spec fn Region.has_area_until(self, end: Int, area: Int) -> Bool {
-  (area * @width - @area_until(end)).abs() <= (2 * @width + @rise()) * end
+  (area * @width - @area_until(end)).abs() <= @tolerance() * end
+}
+
+proof fn has_whole_area(r: Region, area: Int) {
+  require r.width > 0, r.has_area_until(r.width, area)
+  claim r.has_area(area)
 }
 
 // How much thicker the region gets in the nanometer before `at`.
