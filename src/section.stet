@@ -54,11 +54,17 @@ pub fn Section.areas_within(self, plan: Plan, part: Spans) -> List<Areas> {
 pub fn measure(plan: Plan, ground: Profile, within: Spans) -> List<Areas> {
   proved require is_within(within, ground) and is_within(within, plan.design)
   claim result.size == plan.layers.all.size
+  claim if within.all.is_empty() {
+    every areas in result { areas.add == 0 and areas.remove == 0 }
+  }
+
   claim every i, layer in plan.layers.all {
     are_areas_of(result[i], pieces.strips(pieces.cut(ground, plan.design, within)), layer)
   }
 
-  areas_by_layer(plan.layers, pieces.strips(pieces.cut(ground, plan.design, within)))
+  cut = pieces.cut(ground, plan.design, within)
+  prove if cut.size > 0 { pieces.has_offset(cut, cut[0].span.from) }
+  areas_by_layer(plan.layers, pieces.strips(cut))
 }
 
 // Whether each kind of area is the sum of the strips' regions of that kind, but for rounding.

@@ -2,7 +2,7 @@
 import ./profile { Chainage, GapLimit, Meters, Profile }
 import ./refusal { Refusal }
 import ./report { Report, Unsurveyed }
-import ./section { Plan, Section }
+import ./section { Plan, Section, measure }
 import ./spans { Spans, covers, is_in, is_sounded }
 import ./strip { Areas }
 import ./volumes { Breakdown, Tally, Volumes }
@@ -17,6 +17,9 @@ pub type Survey {
   claim if @last is some(last) { last.follows(@plan) }
 
 pub fn Survey.new(take plan: Plan) -> Survey {
+  claim identical(result.plan, plan) and result.last is none and result.unsurveyed_area == 0
+  claim every tally in result.tallies { tally.add == 0 and tally.remove == 0 }
+
   tallies = plan.layers.all.map(_ => Tally())
   Survey { plan, tallies }
 }
@@ -29,10 +32,14 @@ pub fn Survey.add_section(edit self, chainage: Chainage, take ground: Profile) -
   // The next section is compared with this one, under the same plan.
   claim identical(@plan, old @plan)
   claim if succeeds {
-    @last is some(kept) and kept.chainage == chainage and every x: Meters {
-      covers(kept.covered.all, x)
-        == (is_in(spans.extent(@plan.design), x) and is_sounded(ground.points, @plan.gap_limit, x))
-    }
+    @last is some(kept)
+      and kept.chainage == chainage
+      and kept.ground == ground
+      and every x: Meters {
+        covers(kept.covered.all, x)
+          == (is_in(spans.extent(@plan.design), x)
+            and is_sounded(ground.points, @plan.gap_limit, x))
+      }
   }
 
   // No volume is claimed before the first section, or across a gap that's wider than the limit.
@@ -55,6 +62,28 @@ pub fn Survey.add_section(edit self, chainage: Chainage, take ground: Profile) -
               and covers(last.covered.all, x)
               and is_sounded(ground.points, @plan.gap_limit, x)))
       }
+  }
+
+  // Each offset of the design is either measured or reported as unsurveyed, and never both. Each
+  // layer grows by its own areas in the two sections, over just the measured offsets.
+  claim if succeeds
+      and old @last is some(last)
+      and @last is some(kept)
+      and measurable(last, kept, @plan.gap_limit) returns measured
+      and measure(@plan, last.ground, measured) returns start
+      and measure(@plan, ground, measured) returns end {
+    result.unsurveyed is some(unsurveyed)
+      and splits_design(measured, unsurveyed.offsets, @plan)
+      and have_grown(old @tallies, @tallies, start, end, chainage - last.chainage)
+  }
+
+  // The areas that are reported are those of this ground, and each figure has its layer's name.
+  claim if succeeds {
+    @last is some(kept)
+      and result.areas == measure(@plan, ground, kept.covered)
+      and result.names == @plan.layers.all.map(layer => layer.name)
+      and result.stretch.layers.size == @tallies.size
+      and result.running.layers.size == @tallies.size
   }
 
   // No stretch takes back what an earlier one reported.
@@ -104,6 +133,28 @@ pub fn Survey.add_section(edit self, chainage: Chainage, take ground: Profile) -
   report
 }
 
+spec fn splits_design(measured: Spans, unsurveyed: Spans, plan: Plan) -> Bool {
+  every x: Meters {
+    (covers(measured.all, x) or covers(unsurveyed.all, x)) == is_in(spans.extent(plan.design), x)
+      and not (covers(measured.all, x) and covers(unsurveyed.all, x))
+  }
+}
+
+// Whether each layer has grown by the average of its areas at the two ends, times the length. A
+// tally's unit is half of an area's times a millimeter, which takes care of the halving.
+spec fn have_grown(
+  before: [Tally],
+  after: [Tally],
+  start: [Areas],
+  end: [Areas],
+  length: Meters,
+) -> Bool {
+  before.size == after.size == start.size == end.size and every i in 0..after.size {
+    after[i].add == before[i].add + (start[i].add + end[i].add) * length.units
+      and after[i].remove == before[i].remove + (start[i].remove + end[i].remove) * length.units
+  }
+}
+
 // The offsets at which a volume may be claimed between two neighboring sections. Averaging more
 // than they share would treat ground that nobody measured as if it already met the design.
 fn measurable(start: Section, end: Section, limit: GapLimit) -> Spans {
@@ -130,6 +181,12 @@ fn add_stretch(
     invariant every k in 0..i {
       (old tallies)[k].rounded().add + stretch[k].add == tallies[k].rounded().add
         and (old tallies)[k].rounded().remove + stretch[k].remove == tallies[k].rounded().remove
+    }
+
+    invariant every k in 0..i {
+      tallies[k].add == (old tallies)[k].add + (start[k].add + end[k].add) * length.units
+        and tallies[k].remove
+          == (old tallies)[k].remove + (start[k].remove + end[k].remove) * length.units
     }
 
     stretch.push(tallies[i].add_stretch(start[i], end[i], length))
