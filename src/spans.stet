@@ -125,4 +125,8 @@ pub fn Spans.missing_from(self, whole: Span) -> Spans {
   missing
 }
 
-pub fn Spans.width(self) -> Meters { @all.sum(span => span.to - span.from) }
+pub fn Spans.width(self) -> Meters {
+  claim result.units == @all.sum(span => span.to.units - span.from.units) and result >= 0
+
+  @all.sum(span => span.to - span.from)
+}

@@ -14,6 +14,7 @@ pub type Survey {
   unsurveyed_area: i128 = 0,  // seen from above, in square millimeters
 }
   claim @tallies.size == @plan.layers.all.size
+  claim @unsurveyed_area >= 0
   claim if @last is some(last) { last.follows(@plan) }
 
 pub fn Survey.new(take plan: Plan) -> Survey {
@@ -77,6 +78,14 @@ pub fn Survey.add_section(edit self, chainage: Chainage, take ground: Profile) -
       and have_grown(old @tallies, @tallies, start, end, chainage - last.chainage)
   }
 
+  // The unsurveyed total grows by just the patches that are reported, and is shown rounded up.
+  claim if succeeds {
+    @unsurveyed_area == old @unsurveyed_area + seabed_area(result.unsurveyed)
+      and 0 <= result.running_unsurveyed * 1_000_000 - @unsurveyed_area < 1_000_000
+  }
+
+  claim if succeeds and old @last is none { result.unsurveyed is none }
+
   // The areas that are reported are those of this ground, and each figure has its layer's name.
   claim if succeeds {
     @last is some(kept)
@@ -138,6 +147,13 @@ spec fn splits_design(measured: Spans, unsurveyed: Spans, plan: Plan) -> Bool {
     (covers(measured.all, x) or covers(unsurveyed.all, x)) == is_in(spans.extent(plan.design), x)
       and not (covers(measured.all, x) and covers(unsurveyed.all, x))
   }
+}
+
+// In square millimeters. The patches are in order, so none is counted twice.
+spec fn seabed_area(unsurveyed: Unsurveyed?) -> Int {
+  patches = unsurveyed else return 0
+  patches.offsets.all.sum(span => span.to.units - span.from.units)
+    * (patches.to.units - patches.from.units)
 }
 
 // Whether each layer has grown by the average of its areas at the two ends, times the length. A
