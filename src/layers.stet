@@ -23,6 +23,12 @@ pub type Layers { pub readonly all: List<Layer> }
 
 // There is one boundary between each name and the next.
 pub fn Layers.new(names: [Name], boundaries: [Height]) -> Layers {
+  claim if succeeds {
+    result.all.size == names.size == boundaries.size + 1
+      and (every i, name in names { result.all[i].name == name })
+      and every i, boundary in boundaries { result.all[i].top == boundary }
+  }
+
   if names.size != boundaries.size + 1 { fail Refusal.bad_arguments }
   if names.size > max_layers { fail Refusal.too_many_layers }
   if Set.of(names).size < names.size { fail Refusal.same_name }

@@ -21,6 +21,8 @@ pub type Profile { pub readonly points: List<Point> }
   claim every i in 1..@points.size { @points[i - 1].offset <= @points[i].offset }
 
 pub fn Profile.new(take points: List<Point>) -> Profile {
+  claim if succeeds { result.points == points }
+
   if points.size > max_points { fail Refusal.too_many_points }
   for i in 1..points.size {
     if points[i].offset < points[i - 1].offset { fail Refusal.offset_order }

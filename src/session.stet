@@ -22,12 +22,49 @@ fn set_once<T>(edit setting: T?, take value: T) {
 type Stage = planning(Draft) | surveying(Survey)
 
 pub type Session { stage: Stage }
+  claim if @stage is :planning(draft) { draft.plan() is none }
 
 pub fn Session.new() -> Session { Session { stage: :planning(Draft {}) } }
+
+// What's known of the plan, at either stage.
+spec fn Session.settings(self) -> Draft {
+  match @stage {
+    :planning(draft) => draft
+    :surveying(survey) => {
+      plan = survey.plan
+      Draft { design: plan.design, layers: plan.layers, gap_limit: plan.gap_limit }
+    }
+  }
+}
 
 // Carries out a command, and returns the reply.
 pub fn Session.run(edit self, take command: Command) -> Text {
   claim if fails { identical(self, old self) }
+
+  // Each part of the plan is accepted once, and stays as it was sent.
+  spec before = (old self).settings()
+  claim match old command {
+    :design(design) =>
+      fails == (before.design is not none) and (fails or @settings() == Draft { ..before, design })
+    :layers(layers) =>
+      fails == (before.layers is not none) and (fails or @settings() == Draft { ..before, layers })
+    :gap(gap_limit) => fails == (before.gap_limit is not none)
+      and (fails or @settings() == Draft { ..before, gap_limit })
+    :section(_, _) => @settings() == before
+    :end => succeeds and identical(self, old self)
+  }
+
+  // A section is accepted if the plan is complete and it's further along than the last. It's added
+  // to the survey once, as it was sent, and the reply is its report.
+  claim if old command is :section(chainage, ground) {
+    succeeds
+        == (old @stage is :surveying(survey)
+          and not (survey.last is some(previous) and chainage <= previous.chainage))
+      and Survey.add_section.calls.size <= 1
+      and if succeeds {
+        last Survey.add_section(_, chainage, ground) returned report and result == report.reply()
+      }
+  }
 
   match take command {
     :design(design) => @edit_plan(draft => set_once(edit draft.design, design))

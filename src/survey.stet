@@ -8,8 +8,8 @@ import ./strip { Areas }
 import ./volumes { Breakdown, Tally, Volumes }
 
 pub type Survey {
-  plan: Plan,
-  last: Section? = none,
+  pub readonly plan: Plan,
+  pub readonly last: Section? = none,
   tallies: List<Tally>,
   unsurveyed_area: i128 = 0,  // seen from above, in square millimeters
 }

@@ -61,6 +61,10 @@ fn respond_off_core(edit session: Session, line: Str) -> Reply {
 }
 
 fn respond(edit session: Session, line: Str) -> Reply {
+  // Only a line that parses and is accepted changes the session.
+  claim identical(session, old session)
+    or (last Session.run returned reply and result.text == reply)
+
   {
     request = command.parse(line)
     is_last = request is :end
