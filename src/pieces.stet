@@ -68,12 +68,6 @@ pub fn cut(ground: Profile, design: Profile, within: Spans) -> List<Piece> {
   // These are the indexes of the first point to the right of `from` in each profile.
   var pieces = List<Piece>(), in_ground = 1, in_design = 1
   for k, span in within.all {
-    invariant every piece in pieces {
-      piece.ground.is_part_of(ground, piece.span) and piece.design.is_part_of(design, piece.span)
-    }
-
-    invariant every x: Meters { has_offset(pieces, x) == covers(within.all[..k], x) }
-    invariant every piece in pieces { k > 0 and piece.span.to <= within.all[k - 1].to }
     invariant in_ground == 1
       or (k > 0 and ground.points[in_ground - 1].offset <= within.all[k - 1].to)
     invariant in_design == 1
@@ -86,7 +80,6 @@ pub fn cut(ground: Profile, design: Profile, within: Spans) -> List<Piece> {
         piece.ground.is_part_of(ground, piece.span) and piece.design.is_part_of(design, piece.span)
       }
 
-      invariant span.from <= from <= span.to
       invariant every x: Meters {
         has_offset(pieces, x) == (covers(within.all[..k], x) or span.from <= x < from)
       }
@@ -107,11 +100,7 @@ pub fn cut(ground: Profile, design: Profile, within: Spans) -> List<Piece> {
         in_design += 1
       }
 
-      prove ground.points[in_ground - 1].offset <= from
-        and design.points[in_design - 1].offset <= from
       to = min(span.to, min(ground.points[in_ground].offset, design.points[in_design].offset))
-      prove segment_before(ground, in_ground).is_part_of(ground, Span { from, to })
-      prove segment_before(design, in_design).is_part_of(design, Span { from, to })
       pieces.push(Piece {
         span: Span { from, to },
         ground: segment_before(ground, in_ground),

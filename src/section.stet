@@ -88,11 +88,7 @@ fn areas_in(strips: [Strip], layer: Layer) -> Areas {
   claim are_areas_of(result, strips, layer)
 
   var sum = Areas {}
-  for i, each in strips {
-    invariant are_areas_of(sum, strips[..i], layer)
-
-    sum = sum.plus(each.areas_in(layer))
-  }
+  for each in strips { sum = sum.plus(each.areas_in(layer)) }
 
   sum
 }

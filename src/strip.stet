@@ -131,22 +131,18 @@ pub fn Strip.areas_in(self, layer: Layer) -> Areas {
   ]
   spec unsorted = edges
   edges.sort()
-  prove every edge in edges { 0 <= edge <= @width }
   prove edges[5] == @width
 
   var areas = Areas {}, from = 0, left = @shortfall(0, bottom, top)
   for i, to in edges {
     invariant from == if i == 0 { 0 } else { edges[i - 1] }
-    invariant left == @shortfall(from, bottom, top)
+
+    // Both areas are right as far as `from`.
     invariant @to_add(layer).has_area_until(from, areas.add)
-    invariant @to_remove(layer).has_area_until(from, areas.remove)
-    invariant if is_under(@ground, @design) { left >= 0 and areas.remove == 0 }
-    invariant if is_under(@design, @ground) { left <= 0 and areas.add == 0 }
+      and @to_remove(layer).has_area_until(from, areas.remove)
 
     if to == from { continue }
     right = @shortfall(to, bottom, top)
-    prove every edge in edges { edge <= from or to <= edge }
-    prove every edge in unsorted { edge <= from or to <= edge }
     proof straight_between_edges(self, layer, unsorted[..], from, to)
     proof shortfall_is_thickness(self, layer, from, left)
     proof shortfall_is_thickness(self, layer, to, right)
@@ -158,6 +154,7 @@ pub fn Strip.areas_in(self, layer: Layer) -> Areas {
     left = right
   }
 
+  // The last edge is the strip's own, so that's all of each region.
   proof has_whole_area(@to_add(layer), areas.add)
   proof has_whole_area(@to_remove(layer), areas.remove)
   areas

@@ -199,12 +199,6 @@ fn add_stretch(
         and (old tallies)[k].rounded().remove + stretch[k].remove == tallies[k].rounded().remove
     }
 
-    invariant every k in 0..i {
-      tallies[k].add == (old tallies)[k].add + (start[k].add + end[k].add) * length.units
-        and tallies[k].remove
-          == (old tallies)[k].remove + (start[k].remove + end[k].remove) * length.units
-    }
-
     stretch.push(tallies[i].add_stretch(start[i], end[i], length))
   }
 

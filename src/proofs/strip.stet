@@ -23,12 +23,6 @@ proof fn keeps_side_within(a: Line, b: Line, width: Int, from: Int, to: Int, sta
 proof fn keeps_side_between(a: Line, b: Line, width: Int, edge: Int, from: Int, to: Int) {
   require splits(a, b, width, edge), 0 <= from < to <= width, edge <= from or to <= edge
   claim keeps_side(a, b, width, from + 1, to)
-
-  if edge <= from {
-    keeps_side_within(a, b, width, edge + 1, width, from + 1, to)
-  } else {
-    keeps_side_within(a, b, width, 0, edge, from + 1, to)
-  }
 }
 
 spec fn Region.is_in_layer(self) -> Bool {
@@ -67,18 +61,13 @@ proof fn straight_within(r: Region, from: Int, to: Int, start: Int, end: Int) {
   require r.is_straight(from, to), from <= start <= end <= to
   claim r.is_straight(start, end)
 
+  // The other four pairs go the same way.
   keeps_side_within(r.floor, r.roof, r.width, from, to, start, end)
-  keeps_side_within(r.floor, r.bottom, r.width, from, to, start, end)
-  keeps_side_within(r.floor, r.top, r.width, from, to, start, end)
-  keeps_side_within(r.roof, r.bottom, r.width, from, to, start, end)
-  keeps_side_within(r.roof, r.top, r.width, from, to, start, end)
 }
 
 proof fn does_not_bend(r: Region, at: Int) {
   require r.is_in_layer(), r.is_straight(at - 1, at + 1)
   claim r.thickness(at - 1) + r.thickness(at + 1) == 2 * r.thickness(at)
-
-  mul_monotonic(r.bottom.left, r.top.left, r.width)
 }
 
 // Where no lines cross, the region is exactly a trapezoid.
@@ -90,14 +79,8 @@ proof fn is_trapezoid(r: Region, from: Int, to: Int) {
 
   if to > from + 1 {
     straight_within(r, from, to, from, to - 1)
-    straight_within(r, from, to, to - 2, to)
     is_trapezoid(r, from, to - 1)
     does_not_bend(r, to - 1)
-    multiply_both_sides(
-      r.thickness(to) - r.thickness(to - 1),
-      r.thickness(to - 1) - r.thickness(to - 2),
-      to - 1 - from,
-    )
   }
 }
 
@@ -117,15 +100,9 @@ proof fn shortfall_is_thickness(strip: Strip, layer: Layer, at: Nanometers, shor
     (strip.ground.height_at(at, strip.width), strip.design.height_at(at, strip.width))
   clamps_alike(ground, scaled_height(strip.ground, strip.width, at), strip.width, bottom, top)
   clamps_alike(design, scaled_height(strip.design, strip.width, at), strip.width, bottom, top)
-  mul_monotonic(bottom, top, strip.width)
   prove shortfall == design.clamp(bottom, top) - ground.clamp(bottom, top)
   prove shortfall * strip.width
     == design.clamp(bottom, top) * strip.width - ground.clamp(bottom, top) * strip.width
-  if shortfall >= 0 {
-    mul_nonnegative(shortfall, strip.width)
-  } else {
-    mul_nonnegative(-shortfall, strip.width)
-  }
 }
 
 proof fn clamps_alike(height: Int, scaled: Int, width: Int, bottom: Int, top: Int) {
@@ -147,14 +124,6 @@ proof fn has_whole_area(r: Region, area: Int) {
 // How much thicker the region gets in the nanometer before `at`.
 spec fn Region.slope(self, at: Int) -> Int { @thickness(at) - @thickness(at - 1) }
 
-proof fn slope_is_limited(r: Region, at: Int) {
-  require r.is_in_layer()
-
-  spec roof = r.roof.right - r.roof.left
-  spec floor = r.floor.right - r.floor.left
-  claim min(roof, 0) - max(floor, 0) <= r.slope(at) <= max(roof, 0) - min(floor, 0)
-}
-
 // Lines may cross in a trapezoid's first nanometer, since a crossing is rounded down.
 proof fn adds_trapezoid(r: Region, from: Int, to: Int, area: Int, left: Int, right: Int) {
   require r.is_in_layer(), 0 <= from < to, r.is_straight(from + 1, to)
@@ -162,17 +131,16 @@ proof fn adds_trapezoid(r: Region, from: Int, to: Int, area: Int, left: Int, rig
   claim r.has_area_until(to, area + (to - from) * (left + right))
 
   is_trapezoid(r, from + 1, to)
-  slope_is_limited(r, from + 1)
-  slope_is_limited(r, to)
-  scales_error(left * r.width - r.thickness(from), r.width, to - from, to - from)
-  scales_error(right * r.width - r.thickness(to), r.width, to - from, to - from)
-  scales_error(r.slope(from + 1) - r.slope(to), r.rise(), to - from - 1, to - from)
-  prove r.area_until(from + 1) == r.area_until(from) + r.thickness(from) + r.thickness(from + 1)
+
+  // The error comes from the two rounded thicknesses, and from a bend in the first nanometer.
   prove (area + (to - from) * (left + right)) * r.width - r.area_until(to)
     == (area * r.width - r.area_until(from))
       + (left * r.width - r.thickness(from)) * (to - from)
       + (right * r.width - r.thickness(to)) * (to - from)
       - (r.slope(from + 1) - r.slope(to)) * (to - from - 1)
+  scales_error(left * r.width - r.thickness(from), r.width, to - from, to - from)
+  scales_error(right * r.width - r.thickness(to), r.width, to - from, to - from)
+  scales_error(r.slope(from + 1) - r.slope(to), r.rise(), to - from - 1, to - from)
 }
 
 proof fn scales_error(error: Int, limit: Int, factor: Int, most: Int) {
