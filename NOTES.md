@@ -41,5 +41,6 @@
 - Unsurveyed square meters are rounded up, so 0 means that nothing was missed.
 - Ground that only touches the design doesn't cross it. Ground that runs along the design and then
   changes sides crosses where it leaves. No crossing is reported inside a hole.
+- A vertical step makes a crossing only if the ground is on different sides before and after it.
 - A layer's name is a letter and then up to 31 letters, digits, `_` or `-`. No two are the same.
 - Commands are in capitals, and blank lines get no reply.

@@ -69,19 +69,34 @@ A volume is the average of two neighboring sections' areas times the distance be
 A profile may have 20,000 points, a line 512 KiB, and a plan 32 layers. Heights may be within ±1,000 m, offsets ±100 km and chainages ±10,000 km. You may send 16 MiB ahead of the replies that you've read. A connection may be silent for an hour, and a line may take a minute to arrive.
 
 ## What's proved
-These are about the figures that the server works out. Parsing a line and writing the figures into a reply are only tested.
+The proofs begin with a command that has been parsed, and end with the figures for its reply. They cover the calls that return, and don't rule out a panic.
 
+**Gaps and holes**
 - Between two sections that are further apart than the limit, no volume is claimed and the running volumes don't change.
 - Between neighboring sections, exactly these offsets of the design are reported as unsurveyed: all of them if the sections are too far apart, and otherwise those that either section lacks close enough points around.
-- Each total is the sum of its layers.
-- Given the areas, a layer's volume to add grows by its areas to add alone, and its volume to remove by its areas to remove alone. Neither ever falls.
-- A layer's running volume is within half a cubic meter of its unrounded sum, and grows by exactly what's reported for the stretch.
-- Where ground and design are both straight, nothing is removed if the ground stays under the design, and nothing is added if it stays over it. The layers cover every height, without overlapping.
-- A refused command leaves the survey as it was.
+- Every other offset of the design is measured, and none is both. So no volume comes from a hole within a section.
+- `running_unsurveyed` starts at 0, and is the area of the patches reported so far, rounded up.
+
+**Volumes**
+- A layer's volume to add starts at 0, and each stretch adds the average of that layer's areas to add in the two sections, over the measured offsets, times the distance between them. The volume to remove grows in the same way by the areas to remove. Neither ever falls.
+- A layer's running volume is within half a cubic meter of that unrounded sum, and grows by exactly what's reported for the stretch.
+- Each total is the sum of its layers. The layers cover every height, without overlapping.
+
+**Areas**
+- A section is cut into strips that have each measured offset once, and no others. At its edges, a strip has the heights of the ground and the design that were sent, rounded down to a nanometer. A layer's areas, for a volume or for an `AREA` line, add up those of the strips.
+- In a strip, a layer's area to add is the part of it that's above the ground and below the design, and its area to remove is the part that's the other way around. That holds where the two cross, so neither cancels the other. Each is right to within a nanometer times the strip's width, plus half a nanometer times what the two lines rise or fall in it.
+- Nothing at all is removed in a strip whose ground stays under the design, or added in one whose ground stays over it.
+
+**Commands**
+- Each part of the plan is accepted once, and stays as it was sent. After all three, a section is accepted exactly when it's further along than the last.
+- A refused line leaves the plan and the survey as they were.
 
 ## What's only tested
-- The areas themselves: cutting a section into straight pieces, that fill and cut don't cancel within a section, how they're split among layers, and that they come from just the offsets that aren't reported as unsurveyed. The resulting volumes and the unsurveyed square meters are compared with an independent model on random surveys.
-- The crossings, and the conversion of units.
-- Connections, timeouts and shutdown, that clients don't affect each other, and the largest inputs.
+- Parsing a line, writing the figures into a reply, and the constants that turn exact areas and volumes into square and cubic meters.
+- The crossings.
+- The limit in NOTES.md on a whole section's rounding error. Its two parts, a strip's heights and a strip's area, are proved separately.
+- Connections, timeouts and shutdown, handing a session to a helper thread and back, that clients don't affect each other, and the largest inputs.
+
+Random surveys compare every line of every reply with an independent model, in src/model.tests. They have refused lines mixed in, on sites from millimeters wide to nearly the protocol's limits, and some run three at a time through the whole server. Each has eight sections of up to ten points, so longer and denser surveys have hand-picked cases alone.
 
 Overflow and indexes are checked at run time, and a failure would end only its own connection.

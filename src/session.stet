@@ -1,7 +1,7 @@
 // All that one connection has told the server. Nothing here waits or is shared.
 import ./command { Command }
 import ./layers { Layers }
-import ./profile { GapLimit, Profile }
+import ./profile { Chainage, GapLimit, Profile }
 import ./refusal { Refusal }
 import ./section { Plan }
 import ./survey { Survey }
@@ -22,7 +22,9 @@ fn set_once<T>(edit setting: T?, take value: T) {
 type Stage = planning(Draft) | surveying(Survey)
 
 pub type Session { stage: Stage }
-  claim if @stage is :planning(draft) { draft.plan() is none }
+  claim if @stage is :planning(draft) {
+    draft.design is none or draft.layers is none or draft.gap_limit is none
+  }
 
 pub fn Session.new() -> Session { Session { stage: :planning(Draft {}) } }
 
@@ -35,6 +37,13 @@ spec fn Session.settings(self) -> Draft {
       Draft { design: plan.design, layers: plan.layers, gap_limit: plan.gap_limit }
     }
   }
+}
+
+// This is for claims, which can't call a function that edits its argument.
+fn with_section(survey: Survey, chainage: Chainage, ground: Profile) -> Survey {
+  var next = copy survey
+  _ = next.add_section(chainage, ground)
+  next
 }
 
 // Carries out a command, and returns the reply.
@@ -65,6 +74,16 @@ pub fn Session.run(edit self, take command: Command) -> Text {
         last Survey.add_section(_, chainage, ground) returned report and result == report.reply()
       }
   }
+
+  // The survey that's kept is the one with the section in it, so that the running totals carry on.
+  claim if succeeds
+      and old command is :section(chainage, ground)
+      and old @stage is :surveying(survey)
+      and with_section(survey, chainage, ground) returns next {
+    @stage is :surveying(kept) and identical(kept, next)
+  }
+
+  claim if succeeds and old command is not :section(_, _) { result == "OK\n" }
 
   match take command {
     :design(design) => @edit_plan(draft => set_once(edit draft.design, design))
