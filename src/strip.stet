@@ -131,7 +131,7 @@ pub fn Strip.areas_in(self, layer: Layer) -> Areas {
   ]
   spec unsorted = edges
   edges.sort()
-  prove edges[5] == @width
+  prove edges[5] == @width  // So the loop reaches the right edge.
 
   var areas = Areas {}, from = 0, left = @shortfall(0, bottom, top)
   for i, to in edges {
