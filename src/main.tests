@@ -1,4 +1,5 @@
 // These tests run the real main on a simulated network and clock.
+import net
 import tasks
 import server/scenarios { checkpoint, send_sigterm, wait, write_bytes }
 import ./model
@@ -44,6 +45,33 @@ test "a client may be silent for up to an hour" with scenarios {
     expect send("a", "") == ""
     wait(5m)
     expect send_last("a", "").starts_with("ERR timed_out ")
+  })
+}
+
+// A scene's named connections read whenever they write, so a client that doesn't needs a socket.
+fn connect() -> net.Conn { net.connect("127.0.0.1", 8090) }
+
+fn upload(socket: net.Conn, text: Str) { expect Net.write(socket, text) is :sent }
+
+// Returns what arrives until the server falls silent or closes the connection.
+fn download(socket: net.Conn) -> Text {
+  var bytes = List<u8>()
+  while tasks.limit_waits(1s, () => Net.read(socket, edit bytes, 1 << 20)) is :ok(_) {}
+  bytes.utf8_lossy()
+}
+
+test "an upload may take minutes before its replies are read" with scenarios {
+  with_server(() => {
+    socket = connect()
+    upload(socket, "DESIGN 0,1 10,1\nLAYERS sand\nGAP 50\n")
+    for part in 0..6 {
+      upload(socket, List.filled_by(500, i => "SECTION {500 * part + i} 0,0 10,0\n").join(""))
+      wait(30s)
+    }
+
+    replies = download(socket)
+    expect replies.count("OK\n") == 3_003
+    expect replies.ends_with(" running_add=29990 running_remove=0 running_unsurveyed=0\nOK\n")
   })
 }
 
