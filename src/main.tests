@@ -75,6 +75,45 @@ test "an upload may take minutes before its replies are read" with scenarios {
   })
 }
 
+type SectionCount = Int where 0 <= it <= 60
+type Pause = Int where 0 <= it <= 58
+
+// A client perhaps reads, sends some sections at once and one slowly, and then falls silent.
+data Turn { sections: SectionCount, line_seconds: Pause, silent_minutes: Pause, reads: Bool }
+
+fn Turn.duration(self) -> Duration { 1s * @line_seconds + 1m * @silent_minutes }
+
+test "a client may send and read at any pace within the limits" (turns: [Turn; 3]) with scenarios {
+  // With this many layers, 30 replies are more than the sockets hold.
+  layers = List.filled_by(31, i => "{i} lift{i}").join(" ")
+  plan = "DESIGN 0,40 10,40\nLAYERS base {layers}\nGAP 50\n"
+  with_server(() => {
+    socket = connect()
+    upload(socket, plan)
+    var sent = copy plan, replies = "", unread_for = 0s
+    for i, turn in turns {
+      // Replies mustn't be left unread for an hour.
+      if turn.reads or unread_for + turn.duration() >= 1h {
+        replies.add(download(socket))
+        unread_for = 0s
+      }
+
+      lines = List.filled_by(turn.sections + 1, k => "SECTION {61 * i + k} 0,0 10,{k}\n").join("")
+      upload(socket, lines[..lines.size - 3])
+      wait(1s * turn.line_seconds, jumps: 2)
+      upload(socket, lines[lines.size - 3..])
+      wait(1m * turn.silent_minutes, jumps: 2)
+      sent.add(lines)
+      unread_for += turn.duration()
+    }
+
+    upload(socket, "END\n")
+    replies.add(download(socket))
+    expect replies.count("OK\n") == sent.count("\n") + 1
+    expect replies == send_last("prompt", sent + "END\n")
+  })
+}
+
 test "a shutdown tells an idle client, and doesn't wait for it" with scenarios {
   with_server(() => {
     expect send("a", "DESIGN 0,4 10,4\n") == "OK\n"
