@@ -12,6 +12,8 @@
   The price is that a total may be off by half a cubic meter for each layer.
 - **Where does the site begin and end along the shore?** The spec doesn't say, so the survey runs from
   its first section to its last. The shore beyond them isn't reported as unsurveyed.
+- **How long may a client leave its replies unread?** We allow an hour, as for silence, so an upload
+  that takes longer has to read as it goes. With no limit, a stuck client would keep its place forever.
 
 ## Rules that must always hold
 1. Material to remove never cancels material to add, within a section or between sections.

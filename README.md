@@ -66,7 +66,7 @@ Every reply ends with `OK`, or is the one line `ERR code advice`. A refused line
 
 A volume is the average of two neighboring sections' areas times the distance between them. Only the offsets that both sections cover count, so next to a short section or a hole, those areas are smaller than the `AREA` lines.
 
-A profile may have 20,000 points, a line 512 KiB, and a plan 32 layers. Heights may be within ±1,000 m, offsets ±100 km and chainages ±10,000 km. You may send 16 MiB ahead of the replies that you've read. A connection may be silent for an hour, and a line may take a minute to arrive.
+A profile may have 20,000 points, a line 512 KiB, and a plan 32 layers. Heights may be within ±1,000 m, offsets ±100 km and chainages ±10,000 km. You may send 16 MiB ahead of the replies that you've read. A connection may be silent for an hour, and a line may take a minute to arrive. If replies wait unread for an hour, the connection may be reset with no `ERR`, even while you're sending.
 
 ## What's proved
 The proofs begin with a command that has been parsed, and end with the figures for its reply. They cover the calls that return, and don't rule out a panic.

@@ -14,7 +14,8 @@ const max_line_size = 512 << 10
 const max_read_ahead = 16 << 20
 
 pub const options: listener.Options = listener.Options {
-  idle_timeout: 1h,  // A vessel may take a long time over its next section.
+  idle_timeout: 1h,   // A vessel may take a long time over its next section.
+  write_timeout: 1h,  // This runs even while the client is still uploading.
   request_read_timeout: 1m,
   shutdown_timeout: 4s,
   limits: tasks.Limits { cpu: :per_slice(10s), memory: 128 << 20 },
