@@ -4,8 +4,23 @@ import os
 import socket
 import subprocess
 from concurrent.futures import ThreadPoolExecutor
+from contextlib import ExitStack, contextmanager
 
 PORT = int(os.environ["PORT"])
+
+
+@contextmanager
+def running_server(memory):
+    command = [os.environ["PROGRAM"], "--listen", f"127.0.0.1:{PORT}"]
+    environment = {**os.environ, "STET_MEMORY": memory}
+    with subprocess.Popen(command, stdout=subprocess.PIPE, env=environment) as server:
+        try:
+            assert server.stdout.readline().startswith(b"listening on ")
+            yield
+            server.terminate()
+            assert server.wait(10) == 0
+        finally:
+            server.kill()
 
 
 def converse(lines):
@@ -67,15 +82,41 @@ def check_unfinished_line():
     ]
 
 
-command = [os.environ["PROGRAM"], "--listen", f"127.0.0.1:{PORT}"]
-with subprocess.Popen(command, stdout=subprocess.PIPE) as server:
-    try:
-        assert server.stdout.readline().startswith(b"listening on ")
-        check_largest_sections()
-        check_upload_before_reading()
-        check_many_clients()
-        check_unfinished_line()
-        server.terminate()
-        assert server.wait(10) == 0
-    finally:
-        server.kill()
+def admit(stack):
+    """Returns a connection whose gap limit has been set, or None if the server says it's busy."""
+    connection = stack.enter_context(socket.create_connection(("127.0.0.1", PORT), timeout=60))
+    connection.sendall(b"GAP 50\n")
+    reply = connection.makefile().readline()
+    if reply == "ERR busy the server has no room for this connection\n":
+        return None
+    assert reply == "OK\n"
+    return connection
+
+
+def check_full_uploads(connections):
+    """Every client sends 16 MiB before any of them reads, and then gets all of its replies."""
+    lines = ["DESIGN 0,1 10,1", "LAYERS sand"]
+    lines += [f"SECTION {i} 0,0 10,0" for i in range(16_381)] + ["END"]
+    upload = "".join(line.ljust(1023) + "\n" for line in lines).encode()
+    assert len(upload) == 16 << 20
+
+    with ThreadPoolExecutor(len(connections)) as pool:
+        list(pool.map(lambda connection: connection.sendall(upload), connections))
+        for replies in pool.map(lambda connection: connection.makefile().read(), connections):
+            assert replies.count("OK\n") == len(lines)
+            assert " running_add=163800 " in replies.splitlines()[-3]
+
+
+def check_twelve_uploads():
+    with ExitStack() as stack:
+        check_full_uploads([each for _ in range(12) if (each := admit(stack))])
+
+
+with running_server("4G"):
+    check_largest_sections()
+    check_upload_before_reading()
+    check_many_clients()
+    check_unfinished_line()
+
+with running_server("256M"):
+    check_twelve_uploads()
