@@ -7,6 +7,7 @@ from concurrent.futures import ThreadPoolExecutor
 from contextlib import ExitStack, contextmanager
 
 PORT = int(os.environ["PORT"])
+MOST_LAYERS = "base " + " ".join(f"{60 * i - 900} lift{i}" for i in range(31))
 
 
 @contextmanager
@@ -40,14 +41,15 @@ def run_survey(design, layers, sections):
     return replies, {key: int(value) for key, value in fields}
 
 
+def zigzag(height):
+    """A profile with the most points."""
+    return " ".join(f"{5 * i - 99_999:.3f},{height * (-1) ** i:.3f}" for i in range(20_000))
+
+
 def check_largest_sections():
     """Design and ground have the most points, and each segment passes through all 32 layers."""
-    def zigzag(height):
-        return " ".join(f"{5 * i - 99_999:.3f},{height * (-1) ** i:.3f}" for i in range(20_000))
-
-    layers = "base " + " ".join(f"{60 * i - 900} lift{i}" for i in range(31))
     sections = [f"{chainage} {zigzag(-1000)}" for chainage in (0, 10)]
-    replies, total = run_survey(zigzag(1000), layers, sections)
+    replies, total = run_survey(zigzag(1000), MOST_LAYERS, sections)
     assert sum(line.startswith("CROSSING ") for line in replies) == 2 * 19_999
 
     # Each segment has two triangles of 2.5 m by 2,000 m, and each of the 32 layers is rounded.
@@ -93,23 +95,24 @@ def admit(stack):
     return connection
 
 
-def check_full_uploads(connections):
-    """Every client sends 16 MiB before any of them reads, and then gets all of its replies."""
-    lines = ["DESIGN 0,1 10,1", "LAYERS sand"]
-    lines += [f"SECTION {i} 0,0 10,0" for i in range(16_381)] + ["END"]
-    upload = "".join(line.ljust(1023) + "\n" for line in lines).encode()
-    assert len(upload) == 16 << 20
+def check_full_server(design, layers, sections):
+    """As many clients as the server takes each send 16 MiB before any reads, and all are served."""
+    lines = [f"DESIGN {design}", f"LAYERS {layers}"] + [f"SECTION {each}" for each in sections]
+    expected = converse(["GAP 50"] + lines + ["END"])[1:]
+    assert expected.count("OK") == len(lines) + 1
 
-    with ThreadPoolExecutor(len(connections)) as pool:
-        list(pool.map(lambda connection: connection.sendall(upload), connections))
-        for replies in pool.map(lambda connection: connection.makefile().read(), connections):
-            assert replies.count("OK\n") == len(lines)
-            assert " running_add=163800 " in replies.splitlines()[-3]
+    # Blank lines bring it up to the limit.
+    upload = "".join(line + "\n" for line in lines).encode()
+    upload += (b" " * 1023 + b"\n") * (16 << 10)
+    upload = upload[: (16 << 20) - 5] + b"\nEND\n"
 
-
-def check_twelve_uploads():
     with ExitStack() as stack:
-        check_full_uploads([each for _ in range(12) if (each := admit(stack))])
+        connections = list(iter(lambda: admit(stack), None))
+        assert len(connections) >= 5
+        with ThreadPoolExecutor(len(connections)) as pool:
+            list(pool.map(lambda connection: connection.sendall(upload), connections))
+        for connection in connections:
+            assert connection.makefile().read().splitlines() == expected
 
 
 with running_server("4G"):
@@ -119,4 +122,7 @@ with running_server("4G"):
     check_unfinished_line()
 
 with running_server("256M"):
-    check_twelve_uploads()
+    check_full_server("0,1 10,1", "sand", [f"{i} 0,0 10,0" for i in range(16_000)])
+
+with running_server("256M"):
+    check_full_server(zigzag(1000), MOST_LAYERS, [f"{i} {zigzag(-1000)}" for i in range(2)])
