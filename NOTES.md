@@ -14,6 +14,8 @@
   its first section to its last. The shore beyond them isn't reported as unsurveyed.
 - **How long may a client leave its replies unread?** We allow an hour, as for silence, so an upload
   that takes longer has to read as it goes. With no limit, a stuck client would keep its place forever.
+- **Do many connections matter more than large uploads?** We let in only as many clients as could all
+  send 16 MiB ahead at once. A smaller allowance would let in more, up to three times as many.
 
 ## Rules that must always hold
 1. Material to remove never cancels material to add, within a section or between sections.
@@ -24,6 +26,7 @@
 5. A layer's volume is the average of its areas in two neighboring sections times the distance
    between them, and rounding doesn't build up, however many sections I send.
 6. A line that's refused changes nothing in my survey, and nor does anyone else's survey.
+7. Once I'm let in, I get all of my replies if I keep to README.md's limits, unless the server stops.
 
 ## Other rules
 - A gap of exactly the limit is measured across.

@@ -20,7 +20,10 @@ pub const options: listener.Options = listener.Options {
   shutdown_timeout: 4s,
   limits: tasks.Limits { cpu: :per_slice(10s), memory: 128 << 20 },
   files_per_connection: 0,
-  memory_per_connection: 2 << 20,
+
+  // This decides how many clients are let in, and each may fill its read-ahead while its largest
+  // section is measured. If memory ran short, the listener would stop reading, and uploads hang.
+  memory_per_connection: max_read_ahead + (8 << 20),
 }
 
 pub fn handle_connection(edit connection: listener.Connection) {
