@@ -177,8 +177,8 @@ fn Model.crossings(self, ground: [Spot]) -> List<F64> {
 }
 
 // A site is about 120 steps across, 12 steps high and 110 steps long. `left` is its least offset,
-// and its sections come after `start`.
-pub data Site { across: F64, up: F64, along: F64, left: F64, start: F64 }
+// and its sections come after `start`. More points make it wider, by 12 steps each.
+pub data Site { across: F64, up: F64, along: F64, left: F64, start: F64, max_points: Size = 10 }
 
 pub const small_site: Site = Site {
   across: 1_000.0,
@@ -209,7 +209,7 @@ fn random_length(edit rng: random.Rng, steps: Size, step: F64) -> F64 {
 
 fn random_line(edit rng: random.Rng, site: Site) -> List<Spot> {
   var line = List<Spot>(), x = site.left + random_length(edit rng, 10, site.across)
-  for i in 0..2 + rng.below(9) {
+  for i in 0..2 + rng.below(site.max_points - 1) {
     line.push(Spot { x, y: random_length(edit rng, 12, site.up) - 6.0 * site.up })
     x += random_length(edit rng, 12, site.across) + if i == 0 { site.across } else { 0.0 }
   }

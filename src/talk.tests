@@ -10,3 +10,9 @@ test "so do random surveys on sites of every size" (seed: u64, site_seed: u64) {
   site = model.random_site(site_seed)
   model.check_random_survey(seed, site, line => respond(edit session, line).text)
 }
+
+test "so do random surveys with many holes and crossings in a section" (seed: u64) {
+  var session = Session.new()
+  site = model.Site { ..model.small_site, max_points: 60 }
+  model.check_random_survey(seed, site, line => respond(edit session, line).text)
+}
