@@ -17,7 +17,7 @@ def running_server(memory):
     with subprocess.Popen(command, stdout=subprocess.PIPE, env=environment) as server:
         try:
             assert server.stdout.readline().startswith(b"listening on ")
-            yield
+            yield server
             server.terminate()
             assert server.wait(10) == 0
         finally:
@@ -115,11 +115,27 @@ def check_full_server(design, layers, sections):
             assert connection.makefile().read().splitlines() == expected
 
 
-with running_server("4G"):
+def check_shutdown_while_measuring(server):
+    """There's far more work than a shutdown waits for. Whole replies come, and then the reason."""
+    lines = [f"DESIGN {zigzag(1000)}", f"LAYERS {MOST_LAYERS}", "GAP 200000"]
+    lines += [f"SECTION {i} -99999,1000 {i},1000" for i in range(2_000)]
+    with socket.create_connection(("127.0.0.1", PORT), timeout=60) as connection:
+        connection.sendall("".join(line + "\n" for line in lines).encode())
+        replies = connection.makefile()
+        while not next(replies).startswith("TOTAL "):
+            pass
+        server.terminate()
+        rest = replies.read().splitlines()
+    assert rest[-2:] == ["OK", "ERR shutting_down the server is stopping"]
+    assert server.wait(10) == 0
+
+
+with running_server("4G") as server:
     check_largest_sections()
     check_upload_before_reading()
     check_many_clients()
     check_unfinished_line()
+    check_shutdown_while_measuring(server)
 
 with running_server("256M"):
     check_full_server("0,1 10,1", "sand", [f"{i} 0,0 10,0" for i in range(16_000)])
