@@ -3,6 +3,7 @@
 import os
 import socket
 import subprocess
+import time
 from concurrent.futures import ThreadPoolExecutor
 from contextlib import ExitStack, contextmanager
 
@@ -115,6 +116,41 @@ def check_full_server(design, layers, sections):
             assert connection.makefile().read().splitlines() == expected
 
 
+def has_room():
+    with ExitStack() as stack:
+        return admit(stack) is not None
+
+
+def wait_for_room():
+    deadline = time.monotonic() + 20
+    while not has_room():
+        assert time.monotonic() < deadline
+        time.sleep(0.05)
+
+
+def check_last_replies(ending, last_reply, half_closes, reads):
+    """However a survey ends, it keeps the server's one place until its client has read or gone.
+
+    Once the server lets go, only the kernel has the replies, and it drops them within minutes.
+    """
+    sections = "".join(f"SECTION {i} 0,0 10,0\n" for i in range(200))
+    with socket.socket() as connection:
+        connection.settimeout(60)
+        connection.setsockopt(socket.SOL_SOCKET, socket.SO_RCVBUF, 4096)  # The replies don't fit.
+        connection.connect(("127.0.0.1", PORT))
+        connection.sendall(f"DESIGN 0,1 10,1\nLAYERS sand\nGAP 50\n{sections}{ending}".encode())
+        if half_closes:
+            connection.shutdown(socket.SHUT_WR)
+        time.sleep(0.3)
+        assert not has_room()
+        if reads:
+            replies = connection.makefile().read().splitlines()
+            assert sum(line.startswith("TOTAL ") for line in replies) == 200
+            assert replies[-1].startswith(last_reply)
+            wait_for_room()
+    wait_for_room()
+
+
 def check_shutdown_while_measuring(server):
     """There's far more work than a shutdown waits for. Whole replies come, and then the reason."""
     lines = [f"DESIGN {zigzag(1000)}", f"LAYERS {MOST_LAYERS}", "GAP 200000"]
@@ -142,3 +178,14 @@ with running_server("256M"):
 
 with running_server("256M"):
     check_full_server(zigzag(1000), MOST_LAYERS, [f"{i} {zigzag(-1000)}" for i in range(2)])
+
+for ending, last_reply, half_closes in [
+    ("END\n", "OK", False),
+    ("END\n", "OK", True),
+    ("", "OK", True),
+    ("END", "ERR unfinished_line ", True),
+    ("SECTOIN\n" + "SECTION 900 0,0 10,0\n" * 700_000, "ERR unknown_command ", False),
+]:
+    for reads in (True, False):
+        with running_server("64M"):
+            check_last_replies(ending, last_reply, half_closes, reads)
