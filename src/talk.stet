@@ -27,6 +27,12 @@ pub const options: listener.Options = listener.Options {
 }
 
 pub fn handle_connection(edit connection: listener.Connection) {
+  answer_lines(edit connection)
+  connection.flush()
+  finish_sending(connection.socket)
+}
+
+fn answer_lines(edit connection: listener.Connection) {
   var session = Session.new()
   loop {
     connection.mark_idle()  // A shutdown doesn't wait for a connection that is between requests.
@@ -42,6 +48,28 @@ pub fn handle_connection(edit connection: listener.Connection) {
     connection.send_while_reading(reply.text, max_read_ahead)
     if reply.is_last { return }
   }
+}
+
+// Tells the client that no more is coming, and waits until it has all of its replies. The system
+// would only keep those of a closed socket for a few minutes.
+fn finish_sending(socket: net.Conn) {
+  Net.shutdown(socket)
+  _ = tasks.within(options.write_timeout, () => {
+    while is_sending(socket) and not listener.is_draining() and not tasks.is_canceled() {
+      // A client may not read until it has finished its upload, so take the rest and drop it.
+      var dropped = List<u8>()
+      match tasks.limit_waits(100ms, () => Net.read(socket, edit dropped, 64 << 10)) {
+        :ok(_) | :timed_out | :canceled => {}
+        :closed => if is_sending(socket) { _ = tasks.sleep(100ms) }
+        :malformed => return
+      }
+    }
+  })
+}
+
+// Whether the client is still there, and has yet to receive something.
+fn is_sending(socket: net.Conn) -> Bool {
+  Net.unacked_bytes(socket) > 0 and Net.peek(socket) is not :broken
 }
 
 data Reply { text: Text, is_last: Bool }
