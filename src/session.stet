@@ -63,6 +63,9 @@ pub fn Session.run(edit self, take command: Command) -> Text {
     :end => succeeds and identical(self, old self)
   }
 
+  // A survey begins with no sections, and so with nothing in its totals.
+  claim if old @stage is :planning(_) and @stage is :surveying(survey) { survey.last is none }
+
   // A section is accepted if the plan is complete and it's further along than the last. It's added
   // to the survey once, as it was sent, and the reply is its report.
   claim if old command is :section(chainage, ground) {

@@ -16,6 +16,9 @@ pub type Survey {
   claim @tallies.size == @plan.layers.all.size
   claim @unsurveyed_area >= 0
   claim if @last is some(last) { last.follows(@plan) }
+  claim if @last is none {
+    @unsurveyed_area == 0 and every tally in @tallies { tally.add == 0 and tally.remove == 0 }
+  }
 
 pub fn Survey.new(take plan: Plan) -> Survey {
   claim identical(result.plan, plan) and result.last is none and result.unsurveyed_area == 0

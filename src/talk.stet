@@ -97,6 +97,10 @@ fn respond(edit session: Session, line: Str) -> Reply {
   claim identical(session, old session)
     or (last Session.run returned reply and result.text == reply)
 
+  // The command that's run is the one on the line, and it's run once.
+  claim before Session.run(_, request) { last command.parse(line) returned request }
+  claim Session.run.calls.size <= 1
+
   {
     request = command.parse(line)
     is_last = request is :end
