@@ -16,6 +16,8 @@
   that takes longer has to read as it goes. With no limit, a stuck client would keep its place forever.
 - **Do many connections matter more than large uploads?** We let in only as many clients as could all
   send 16 MiB ahead at once. A smaller allowance would let in more, up to three times as many.
+- **Is a nanometer fine enough?** We assume so. Its error, given below, is far under a cubic meter on
+  a real site, but can be hundreds or thousands of them on one that nears the protocol's limits.
 
 ## Rules that must always hold
 1. Material to remove never cancels material to add, within a section or between sections.
@@ -48,4 +50,6 @@
   changes sides crosses where it leaves. No crossing is reported inside a hole.
 - A vertical step makes a crossing only if the ground is on different sides before and after it.
 - A layer's name is a letter and then up to 31 letters, digits, `_` or `-`. No two are the same.
-- Commands are in capitals, and blank lines get no reply.
+- Commands are in capitals, and blank lines get no reply. A byte-order mark makes a command unknown.
+- A number may have a `+` or an exponent, as in `1.5e3`.
+- A height between layers can't be exactly ±1,000 m, since that would leave a layer empty.

@@ -97,8 +97,10 @@ The proofs begin with a command that has been parsed, and end with the figures f
 - Parsing a line, writing the figures into a reply, and the constants that turn exact areas and volumes into square and cubic meters.
 - The crossings.
 - The limit in NOTES.md on a whole section's rounding error. Its two parts, a strip's heights and a strip's area, are proved separately.
-- Connections, timeouts and shutdown, handing a session to a helper thread and back, that clients don't affect each other, and the largest inputs.
+- Connections, timeouts, memory and shutdown, handing a session to a helper thread and back, that clients don't affect each other, and the largest inputs.
 
 Random surveys compare every line of every reply with an independent model, in src/model.tests. They have refused lines mixed in, on sites from millimeters wide to nearly the protocol's limits, and some run three at a time through the whole server. Each has eight sections of up to 60 points, so longer and denser surveys have hand-picked cases alone.
+
+`slow/late_reader.py` takes seven minutes, so `stet test --scripts` doesn't run it.
 
 Overflow and indexes are checked at run time, and a failure would end only its own connection.
