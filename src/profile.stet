@@ -4,14 +4,15 @@ import ./refusal { Refusal }
 pub type Meters = Decimal(3)
 
 pub const max_height: Meters = 1_000
+pub const max_chainage: Meters = 10_000_000
 
 // The ranges are far beyond any real site. They keep exact areas and volumes within an i128.
-pub type Chainage = Meters where -10_000_000 <= it <= 10_000_000  // along the shore
+pub type Chainage = Meters where -max_chainage <= it <= max_chainage  // along the shore
 pub type Offset = Meters where -100_000 <= it <= 100_000  // across the shore, from the baseline
 pub type Height = Meters where -max_height <= it <= max_height  // above the datum
 pub type GapLimit = Meters where it > 0
 
-const max_points = 20_000
+pub const max_points = 20_000
 
 pub data Point { offset: Offset, height: Height }
 
