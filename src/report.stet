@@ -5,33 +5,47 @@ import ./spans { Spans }
 import ./strip { Area, Areas, square_meter }
 import ./volumes { Breakdown, Volumes }
 
-// The offsets at which no volume was claimed between two neighboring sections.
-pub data Unsurveyed { from: Chainage, to: Chainage, offsets: Spans }
-
+// A reply begins with what the section shows by itself.
 pub data Report {
-  names: List<Name>,  // of the layers, in the order of their areas and volumes
+  names: List<Name>,  // of the layers, in the order of their areas
   crossings: List<Meters>,
   areas: List<Areas>,
-  stretch: Breakdown,       // from the section before to this one
-  running: Breakdown,       // from the first section to this one
-  unsurveyed: Unsurveyed?,  // none for the first section
-  running_unsurveyed: Int,  // in square meters, rounded up so that 0 means that nothing is missing
 }
 
-pub fn Report.reply(self) -> Text {
+pub fn Report.lines(self) -> Text {
   var text = ""
   for offset in @crossings { text.add("CROSSING offset={meters_text(offset)}\n") }
   for i, areas in @areas {
     text.add("AREA {@names[i]} add={area_text(areas.add)} remove={area_text(areas.remove)}\n")
   }
 
-  if @unsurveyed is some(unsurveyed) {
-    chainage = range_text(unsurveyed.from, unsurveyed.to)
-    for span in unsurveyed.offsets.all {
-      text.add("UNSURVEYED chainage={chainage} offset={range_text(span.from, span.to)}\n")
-    }
+  text
+}
+
+// Then come the offsets at which no volume was claimed, for each part of the stretch.
+pub data Unsurveyed { from: Chainage, to: Chainage, offsets: Spans }
+
+pub fn Unsurveyed.lines(self) -> Text {
+  if @offsets.all.is_empty() { return "" }
+  chainage = range_text(@from, @to)
+  var text = ""
+  for span in @offsets.all {
+    text.add("UNSURVEYED chainage={chainage} offset={range_text(span.from, span.to)}\n")
   }
 
+  text
+}
+
+// It ends with the volumes.
+pub data Totals {
+  names: List<Name>,        // of the layers, in the order of their volumes
+  stretch: Breakdown,       // from the section before to this one
+  running: Breakdown,       // from the first section to this one
+  running_unsurveyed: Int,  // in square meters, rounded up so that 0 means that nothing is missing
+}
+
+pub fn Totals.lines(self) -> Text {
+  var text = ""
   for i, name in @names {
     text.add("LAYER {name} {volumes_text(@stretch.layers[i], @running.layers[i])}\n")
   }

@@ -1,4 +1,5 @@
 // Compares one section's ground with the design.
+import ./design { Design }
 import ./layers { Layer, Layers }
 import ./pieces
 import ./profile { Chainage, GapLimit, Meters, Profile }
@@ -6,65 +7,83 @@ import ./spans { Spans, covers, is_in, is_sounded, is_within }
 import ./strip { Areas, Strip }
 
 // What the planner sends before the first section.
-pub data Plan { design: Profile, layers: Layers, gap_limit: GapLimit }
+pub data Plan { design: Design, layers: Layers, gap_limit: GapLimit }
 
 pub type Section {
   pub readonly chainage: Chainage,
   pub readonly ground: Profile,
-  pub readonly covered: Spans,           // the part of the design where the ground is known
-  pub readonly crossings: List<Meters>,  // where the ground passes through the design
-  pub readonly areas: List<Areas>,       // for each layer, over all that's covered
+  pub readonly sounded: Spans,  // where the ground is known
+  pub readonly reach: Size?,  // the index of the one that holds the chainage
+  pub readonly covered: Spans,  // the part of that reach's design where the ground is known
+  pub readonly crossings: List<Meters>,  // where the ground passes through that design
+  pub readonly areas: List<Areas>,  // for each layer, over all that's covered
 }
 
 // Whether the section holds what its ground comes to under this plan.
 pub spec fn Section.follows(self, plan: Plan) -> Bool {
-  is_within(@covered, @ground)
-    and is_within(@covered, plan.design)
-    and @areas == measure(plan, @ground, @covered)
+  (every x: Meters {
+    covers(@sounded.all, x) == is_sounded(@ground.points, plan.gap_limit, x)
+  })
+    and is_within(@sounded, @ground)
+    and if @reach is some(reach) {
+      reach < plan.design.reaches.size
+        and (every x: Meters {
+          covers(@covered.all, x)
+            == (covers(@sounded.all, x)
+              and is_in(spans.extent(plan.design.reaches[reach].profile), x))
+        })
+        and @areas == measure(plan.layers, plan.design.reaches[reach].profile, @ground, @covered)
+    } else {
+      @crossings.is_empty()
+        and @areas.size == plan.layers.all.size
+        and every areas in @areas { areas.add == 0 and areas.remove == 0 }
+    }
 }
 
 pub fn Section.new(plan: Plan, chainage: Chainage, take ground: Profile) -> Section {
   claim result.chainage == chainage and result.ground == ground and result.follows(plan)
-  claim every x: Meters {
-    covers(result.covered.all, x)
-      == (is_in(spans.extent(plan.design), x) and is_sounded(ground.points, plan.gap_limit, x))
+  claim result.reach == plan.design.reach_at(chainage)
+
+  sounded = spans.surveyed(ground, plan.gap_limit)
+  reach = plan.design.reach_at(chainage) else {
+    areas = plan.layers.all.map(_ => Areas {})
+    covered = Spans.empty()
+    return Section { chainage, ground, sounded, reach: none, covered, crossings: [], areas }
   }
 
-  design_width = Spans.of(spans.extent(plan.design))
-  covered = spans.surveyed(ground, plan.gap_limit).shared_with(design_width)
-  cut = pieces.cut(ground, plan.design, covered)
+  design = plan.design.reaches[reach].profile
+  covered = sounded.shared_with(Spans.of(spans.extent(design)))
+  cut = pieces.cut(ground, design, covered)
   areas = areas_by_layer(plan.layers, pieces.strips(cut))
-  Section { chainage, ground, covered, crossings: pieces.crossings(cut), areas }
+  Section { chainage, ground, sounded, reach, covered, crossings: pieces.crossings(cut), areas }
 }
 
-// Each layer's areas over a part of what the section covers.
-pub fn Section.areas_within(self, plan: Plan, part: Spans) -> List<Areas> {
-  proved require @follows(plan)
-  proved require every x: Meters {
-    if covers(part.all, x) { covers(@covered.all, x) }
-  }
+// Each layer's areas against any reach's design, at some of the offsets where the ground is known.
+pub fn Section.areas_within(self, plan: Plan, reach: Size, within: Spans) -> List<Areas> {
+  proved require @follows(plan) and reach < plan.design.reaches.size
+  proved require is_within(within, @ground)
+    and is_within(within, plan.design.reaches[reach].profile)
+  claim result == measure(plan.layers, plan.design.reaches[reach].profile, @ground, within)
 
-  claim result == measure(plan, @ground, part)
-
-  if part == @covered { return @areas }
-  measure(plan, @ground, part)
+  if @reach == reach and within == @covered { return @areas }
+  measure(plan.layers, plan.design.reaches[reach].profile, @ground, within)
 }
 
 // Each layer's areas between the ground and the design, at these offsets and no others.
-pub fn measure(plan: Plan, ground: Profile, within: Spans) -> List<Areas> {
-  proved require is_within(within, ground) and is_within(within, plan.design)
-  claim result.size == plan.layers.all.size
+pub fn measure(layers: Layers, design: Profile, ground: Profile, within: Spans) -> List<Areas> {
+  proved require is_within(within, ground) and is_within(within, design)
+  claim result.size == layers.all.size
   claim if within.all.is_empty() {
     every areas in result { areas.add == 0 and areas.remove == 0 }
   }
 
-  claim every i, layer in plan.layers.all {
-    are_areas_of(result[i], pieces.strips(pieces.cut(ground, plan.design, within)), layer)
+  claim every i, layer in layers.all {
+    are_areas_of(result[i], pieces.strips(pieces.cut(ground, design, within)), layer)
   }
 
-  cut = pieces.cut(ground, plan.design, within)
+  cut = pieces.cut(ground, design, within)
   prove if cut.size > 0 { pieces.has_offset(cut, cut[0].span.from) }
-  areas_by_layer(plan.layers, pieces.strips(cut))
+  areas_by_layer(layers, pieces.strips(cut))
 }
 
 // Whether each kind of area is the sum of the strips' regions of that kind, but for rounding.

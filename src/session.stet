@@ -1,5 +1,6 @@
 // All that one connection has told the server. Nothing here waits or is shared.
 import ./command { Command }
+import ./design { Design }
 import ./layers { Layers }
 import ./profile { Chainage, GapLimit, Profile }
 import ./refusal { Refusal }
@@ -7,7 +8,7 @@ import ./section { Plan }
 import ./survey { Survey }
 
 // The parts of a plan, which may arrive in any order.
-data Draft { design: Profile? = none, layers: Layers? = none, gap_limit: GapLimit? = none }
+data Draft { design: Design? = none, layers: Layers? = none, gap_limit: GapLimit? = none }
 
 fn Draft.plan(self) -> Plan? {
   Plan { design: try @design, layers: try @layers, gap_limit: try @gap_limit }
@@ -42,7 +43,7 @@ spec fn Session.settings(self) -> Draft {
 // This is for claims, which can't call a function that edits its argument.
 fn with_section(survey: Survey, chainage: Chainage, ground: Profile) -> Survey {
   var next = copy survey
-  _ = next.add_section(chainage, ground)
+  _ = answer_section(edit next, chainage, ground)
   next
 }
 
@@ -53,8 +54,8 @@ pub fn Session.run(edit self, take command: Command) -> Text {
   // Each part of the plan is accepted once, and stays as it was sent.
   spec before = (old self).settings()
   claim match old command {
-    :design(design) =>
-      fails == (before.design is not none) and (fails or @settings() == Draft { ..before, design })
+    :design(profile) => fails == (before.design is not none)
+      and (fails or @settings() == Draft { ..before, design: Design.uniform(profile) })
     :layers(layers) =>
       fails == (before.layers is not none) and (fails or @settings() == Draft { ..before, layers })
     :gap(gap_limit) => fails == (before.gap_limit is not none)
@@ -72,9 +73,9 @@ pub fn Session.run(edit self, take command: Command) -> Text {
     succeeds
         == (old @stage is :surveying(survey)
           and not (survey.last is some(previous) and chainage <= previous.chainage))
-      and Survey.add_section.calls.size <= 1
+      and answer_section.calls.size <= 1
       and if succeeds {
-        last Survey.add_section(_, chainage, ground) returned report and result == report.reply()
+        last answer_section(_, chainage, ground) returned reply and result == reply
       }
   }
 
@@ -89,17 +90,23 @@ pub fn Session.run(edit self, take command: Command) -> Text {
   claim if succeeds and old command is not :section(_, _) { result == "OK\n" }
 
   match take command {
-    :design(design) => @edit_plan(draft => set_once(edit draft.design, design))
+    :design(profile) => @edit_plan(draft => set_once(edit draft.design, Design.uniform(profile)))
     :layers(layers) => @edit_plan(draft => set_once(edit draft.layers, layers))
     :gap(limit) => @edit_plan(draft => set_once(edit draft.gap_limit, limit))
     :section(chainage, ground) => {
       :surveying(survey) = edit @stage else fail Refusal.no_plan
-      return survey.add_section(chainage, ground).reply()
+      return answer_section(edit survey, chainage, ground)
     }
     :end => {}
   }
 
   "OK\n"
+}
+
+fn answer_section(edit survey: Survey, chainage: Chainage, take ground: Profile) -> Text {
+  var text = survey.add_section(chainage, ground).lines()
+  while not survey.parts_left.is_empty() { text.add(survey.add_part().lines()) }
+  text + survey.finish_stretch().lines()
 }
 
 fn Session.edit_plan(edit self, change: fn(edit Draft) fails Refusal) {

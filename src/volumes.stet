@@ -25,10 +25,15 @@ pub fn Tally.add_stretch(edit self, start: Areas, end: Areas, length: Meters) ->
   claim (old self).rounded().add + result.add == @rounded().add
   claim (old self).rounded().remove + result.remove == @rounded().remove
 
-  before = @rounded()
+  before = self
   @add += (start.add + end.add) * length.units
   @remove += (start.remove + end.remove) * length.units
-  after = @rounded()
+  @since(before)
+}
+
+// How much the rounded volumes have grown.
+pub fn Tally.since(self, earlier: Tally) -> Volumes {
+  (before, after) = (earlier.rounded(), @rounded())
   Volumes { add: after.add - before.add, remove: after.remove - before.remove }
 }
 
