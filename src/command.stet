@@ -1,10 +1,12 @@
 // Parses a line into a command, and checks everything about it that doesn't depend on the session.
+import ./design { Reach }
 import ./layers { Layers, Name }
 import ./profile { Chainage, GapLimit, Height, Meters, Offset, Point, Profile }
 import ./refusal { Refusal }
 
 pub type Command =
   | design(Profile)
+  | reach(Reach)
   | layers(Layers)
   | gap(GapLimit)
   | section(Chainage, Profile)
@@ -16,6 +18,7 @@ pub fn parse(line: Str) -> Command {
   arguments = words[1..]
   match name {
     "DESIGN" => :design(parse_profile(arguments))
+    "REACH" => :reach(parse_reach(arguments))
     "LAYERS" => :layers(parse_layers(arguments))
     "GAP" => {
       [limit] = arguments else fail Refusal.bad_arguments
@@ -30,19 +33,25 @@ pub fn parse(line: Str) -> Command {
   }
 }
 
+fn parse_reach(words: [Str]) -> Reach {
+  if words.size < 3 { fail Refusal.bad_arguments }
+  name = parse_name(words[0])
+  (from, to) = (parse_chainage(words[1]), parse_chainage(words[2]))
+  if from >= to { fail Refusal.reach_order }
+  Reach { name, from, to, profile: parse_profile(words[3..]) }
+}
+
 // Names alternate with the heights between them, from the bottom up, as in "sand 0 topping".
 fn parse_layers(words: [Str]) -> Layers {
   var names = List<Name>(), boundaries = List<Height>()
   for i, word in words {
-    if i % 2 == 0 {
-      names.push(Name.of(word) else fail Refusal.bad_name)
-    } else {
-      boundaries.push(parse_height(word))
-    }
+    if i % 2 == 0 { names.push(parse_name(word)) } else { boundaries.push(parse_height(word)) }
   }
 
   Layers(names, boundaries)
 }
+
+fn parse_name(word: Str) -> Name { Name.of(word) else fail Refusal.bad_name }
 
 fn parse_profile(words: [Str]) -> Profile { Profile.new(words.map(word => parse_point(word))) }
 

@@ -27,6 +27,23 @@ test "a profile may have 20,000 points, and no more" {
   expect parse("{line} 1,0") fails :too_many_points
 }
 
+test "a reach has a name, two chainages and a profile" {
+  :reach(reach) = parse("REACH quay -2.5 30 0,4 20,4") else panic("it isn't a reach")
+  expect reach.name == "quay" and reach.from == -2.5 and reach.to == 30
+  expect reach.profile.points == [Point { offset: 0, height: 4 }, Point { offset: 20, height: 4 }]
+}
+
+expect parse("REACH") fails :bad_arguments
+expect parse("REACH quay") fails :bad_arguments
+expect parse("REACH quay 0") fails :bad_arguments
+expect parse("REACH quay 0 30") fails :no_width
+expect parse("REACH 0 30 0,4 20,4") fails :bad_name
+expect parse("REACH quay 0 0,4 20,4") fails :bad_number
+expect parse("REACH quay 30 30 0,4 20,4") fails :reach_order
+expect parse("REACH quay 30 0 0,4 20,4") fails :reach_order
+expect parse("REACH quay 0 10000000.001 0,4 20,4") fails :out_of_range
+expect parse("REACH quay 0 30 20,4 0,4") fails :offset_order
+
 test "layers are named from the bottom up, and the outer ones reach every height" {
   :layers(layers) = parse("LAYERS sand -0.5 rock_2 3 top-soil") else panic("they aren't layers")
   expect layers.all.map(layer => "{layer.name} {layer.bottom} {layer.top}")

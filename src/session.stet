@@ -1,6 +1,6 @@
 // All that one connection has told the server. Nothing here waits or is shared.
 import ./command { Command }
-import ./design { Design }
+import ./design { Design, Reach }
 import ./layers { Layers }
 import ./profile { Chainage, GapLimit, Profile }
 import ./refusal { Refusal }
@@ -14,18 +14,20 @@ fn Draft.plan(self) -> Plan? {
   Plan { design: try @design, layers: try @layers, gap_limit: try @gap_limit }
 }
 
+fn Draft.add_reach(edit self, take reach: Reach) {
+  if edit @design is some(design) { design.add(reach) } else { @design = Design.of(reach) }
+}
+
 fn set_once<T>(edit setting: T?, take value: T) {
   if setting is not none { fail Refusal.already_set }
   setting = value
 }
 
-// The survey begins as soon as the plan is complete.
+// The plan is a draft until the first section, since more reaches may come.
 type Stage = planning(Draft) | surveying(Survey)
 
 pub type Session { stage: Stage }
-  claim if @stage is :planning(draft) {
-    draft.design is none or draft.layers is none or draft.gap_limit is none
-  }
+  claim if @stage is :surveying(survey) { survey.last is not none }
 
 pub fn Session.new() -> Session { Session { stage: :planning(Draft {}) } }
 
@@ -37,6 +39,14 @@ spec fn Session.settings(self) -> Draft {
       plan = survey.plan
       Draft { design: plan.design, layers: plan.layers, gap_limit: plan.gap_limit }
     }
+  }
+}
+
+// The survey that the next section goes into. It has no sections if this will be the first.
+fn Session.survey(self) -> Survey? {
+  match @stage {
+    :planning(draft) => Survey(try draft.plan())
+    :surveying(survey) => survey
   }
 }
 
@@ -60,18 +70,34 @@ pub fn Session.run(edit self, take command: Command) -> Text {
       fails == (before.layers is not none) and (fails or @settings() == Draft { ..before, layers })
     :gap(gap_limit) => fails == (before.gap_limit is not none)
       and (fails or @settings() == Draft { ..before, gap_limit })
+    :reach(_) => true
     :section(_, _) => @settings() == before
     :end => succeeds and identical(self, old self)
   }
 
-  // A survey begins with no sections, and so with nothing in its totals.
-  claim if old @stage is :planning(_) and @stage is :surveying(survey) { survey.last is none }
+  // A reach is accepted until the first section, if it fits after the others, and goes at the end.
+  claim if old command is :reach(reach) {
+    succeeds
+        == (old @stage is :planning(_)
+          and not (before.design is some(design) and not design.has_room_for(reach)))
+      and if succeeds {
+        @settings() == Draft { ..before, design: @settings().design }
+          and @settings().design is some(design)
+          and not design.is_uniform
+          and design.reaches == (before.design?.reaches else []) + [reach]
+      }
+  }
+
+  // Only a section begins the survey.
+  claim if old command is not :section(_, _) {
+    if old @stage is :planning(_) { @stage is :planning(_) } else { identical(self, old self) }
+  }
 
   // A section is accepted if the plan is complete and it's further along than the last. It's added
   // to the survey once, as it was sent, and the reply is its report.
   claim if old command is :section(chainage, ground) {
     succeeds
-        == (old @stage is :surveying(survey)
+        == ((old self).survey() is some(survey)
           and not (survey.last is some(previous) and chainage <= previous.chainage))
       and answer_section.calls.size <= 1
       and if succeeds {
@@ -82,7 +108,7 @@ pub fn Session.run(edit self, take command: Command) -> Text {
   // The survey that's kept is the one with the section in it, so that the running totals carry on.
   claim if succeeds
       and old command is :section(chainage, ground)
-      and old @stage is :surveying(survey)
+      and (old self).survey() is some(survey)
       and with_section(survey, chainage, ground) returns next {
     @stage is :surveying(kept) and identical(kept, next)
   }
@@ -91,11 +117,15 @@ pub fn Session.run(edit self, take command: Command) -> Text {
 
   match take command {
     :design(profile) => @edit_plan(draft => set_once(edit draft.design, Design.uniform(profile)))
+    :reach(reach) => @edit_plan(draft => draft.add_reach(reach))
     :layers(layers) => @edit_plan(draft => set_once(edit draft.layers, layers))
     :gap(limit) => @edit_plan(draft => set_once(edit draft.gap_limit, limit))
     :section(chainage, ground) => {
-      :surveying(survey) = edit @stage else fail Refusal.no_plan
-      return answer_section(edit survey, chainage, ground)
+      if edit @stage is :surveying(survey) { return answer_section(edit survey, chainage, ground) }
+      var survey = @survey() else fail Refusal.no_plan
+      reply = answer_section(edit survey, chainage, ground)
+      @stage = :surveying(survey)
+      return reply
     }
     :end => {}
   }
@@ -112,5 +142,4 @@ fn answer_section(edit survey: Survey, chainage: Chainage, take ground: Profile)
 fn Session.edit_plan(edit self, change: fn(edit Draft) fails Refusal) {
   :planning(draft) = edit @stage else fail Refusal.already_set
   change(edit draft)
-  if draft.plan() is some(plan) { @stage = :surveying(Survey(plan)) }
 }

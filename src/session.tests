@@ -163,3 +163,112 @@ test "ground that's built to a sloping design needs no work, wherever it was mea
     "OK",
   ]
 }
+
+fn start_with(plan: [Str]) -> Session {
+  var session = Session.new()
+  for line in plan { expect session.send(line) == "OK\n" }
+
+  session
+}
+
+fn bank_and_quay() -> Session {
+  start_with([
+    "LAYERS sand 0 topping",
+    "GAP 50",
+    "REACH bank 0 30 0,2 10,2",
+    "REACH quay 30 100 0,4 20,4",
+  ])
+}
+
+test "a stretch in two reaches is measured against each one's design" {
+  var session = bank_and_quay()
+  expect session.send("SECTION 10 0,-2 20,-2").lines() == [
+    "AREA sand add=20 remove=0",
+    "AREA topping add=20 remove=0",
+    "UNSURVEYED chainage=0..10 offset=0..10",
+    "LAYER sand add=0 remove=0 running_add=0 running_remove=0",
+    "LAYER topping add=0 remove=0 running_add=0 running_remove=0",
+    "TOTAL add=0 remove=0 running_add=0 running_remove=0 running_unsurveyed=100",
+    "OK",
+  ]
+  expect session.send("SECTION 50 0,-4 20,-4").lines() == [
+    "AREA sand add=80 remove=0",
+    "AREA topping add=80 remove=0",
+    "LAYER sand add=1800 remove=0 running_add=1800 running_remove=0",
+    "LAYER topping add=2000 remove=0 running_add=2000 running_remove=0",
+    "TOTAL add=3800 remove=0 running_add=3800 running_remove=0 running_unsurveyed=100",
+    "OK",
+  ]
+}
+
+test "the gap limit is on the distance between the sections, however short the parts" {
+  var session = bank_and_quay()
+  _ = session.send("SECTION 0 0,-2 20,-2")
+  expect session.send("SECTION 60 0,-4 20,-4").lines()[2..] == [
+    "UNSURVEYED chainage=0..30 offset=0..10",
+    "UNSURVEYED chainage=30..60 offset=0..20",
+    "LAYER sand add=0 remove=0 running_add=0 running_remove=0",
+    "LAYER topping add=0 remove=0 running_add=0 running_remove=0",
+    "TOTAL add=0 remove=0 running_add=0 running_remove=0 running_unsurveyed=900",
+    "OK",
+  ]
+}
+
+test "a section may be wide enough for its own reach, and too short for the next" {
+  var session = bank_and_quay()
+  _ = session.send("SECTION 0 0,-2 15,-2")
+  expect session.send("SECTION 50 0,-4 20,-4").lines()[2..] == [
+    "UNSURVEYED chainage=30..50 offset=15..20",
+    "LAYER sand add=1800 remove=0 running_add=1800 running_remove=0",
+    "LAYER topping add=1800 remove=0 running_add=1800 running_remove=0",
+    "TOTAL add=3600 remove=0 running_add=3600 running_remove=0 running_unsurveyed=100",
+    "OK",
+  ]
+}
+
+test "where two reaches meet, a section shows the later, and ends a stretch in the earlier" {
+  var session = bank_and_quay()
+  expect session.ask("UNSURVEYED", "0 0,-2 20,-2") == []
+  expect session.send("SECTION 30 0,-2 20,-2").lines() == [
+    "AREA sand add=40 remove=0",
+    "AREA topping add=80 remove=0",
+    "LAYER sand add=600 remove=0 running_add=600 running_remove=0",
+    "LAYER topping add=600 remove=0 running_add=600 running_remove=0",
+    "TOTAL add=1200 remove=0 running_add=1200 running_remove=0 running_unsurveyed=0",
+    "OK",
+  ]
+}
+
+test "shore outside the reaches counts for nothing, but a section there is still a neighbor" {
+  var session =
+    start_with(["REACH fill 0 10 0,1 10,1", "REACH cut 20 30 0,-1 10,-1", "LAYERS all", "GAP 50"])
+  expect session.ask("AREA", "-5 0,0 10,0") == ["all add=0 remove=0"]
+  expect session.send("SECTION 30 0,0 10,0").lines() == [
+    "AREA all add=0 remove=10",
+    "LAYER all add=100 remove=100 running_add=100 running_remove=100",
+    "TOTAL add=100 remove=100 running_add=100 running_remove=100 running_unsurveyed=0",
+    "OK",
+  ]
+  expect session.ask("CROSSING", "31 0,-5 10,5") == []
+}
+
+test "a first section lists every part before it, and patches aren't joined across reaches" {
+  var session = start_with(["REACH a 0 1 0,1 5,1", "REACH b 1 2 0,1 5,1", "LAYERS all", "GAP 50"])
+  expect session.ask("UNSURVEYED", "3 0,0 5,0")
+    == ["chainage=0..1 offset=0..5", "chainage=1..2 offset=0..5"]
+}
+
+test "reaches come in order, without DESIGN, until a section is accepted" {
+  var session = bank_and_quay()
+  expect session.send("REACH x 90 120 0,1 5,1") fails :reach_order
+  expect session.send("REACH x 120 120 0,1 5,1") fails :reach_order
+  expect session.send("REACH bank 100 120 0,1 5,1") fails :same_name
+  expect session.send("DESIGN 0,1 5,1") fails :already_set
+  expect session.send("SECTION 0 0,0") fails :no_width
+  expect session.send("REACH x 100 120 0,1 5,1") == "OK\n"
+  _ = session.send("SECTION 0 0,0 5,0")
+  expect session.send("REACH y 120 130 0,1 5,1") fails :already_set
+
+  var uniform = start_with(["DESIGN 0,1 5,1"])
+  expect uniform.send("REACH x 0 10 0,1 5,1") fails :already_set
+}
