@@ -10,6 +10,7 @@ pub type Command =
   | layers(Layers)
   | gap(GapLimit)
   | section(Chainage, Profile)
+  | summary
   | end
 
 pub fn parse(line: Str) -> Command {
@@ -28,6 +29,7 @@ pub fn parse(line: Str) -> Command {
       chainage = arguments.first() else fail Refusal.bad_arguments
       :section(parse_chainage(chainage), parse_profile(arguments[1..]))
     }
+    "SUMMARY" => if arguments.is_empty() { :summary } else { fail Refusal.bad_arguments }
     "END" => if arguments.is_empty() { :end } else { fail Refusal.bad_arguments }
     else => fail Refusal.unknown_command
   }

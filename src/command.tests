@@ -8,6 +8,7 @@ test "a design is a list of points, and may have a vertical step" {
 }
 
 expect parse("design 0,0 1,0") fails :unknown_command
+expect parse("SUMMARY all") fails :bad_arguments
 expect parse("END now") fails :bad_arguments
 expect parse("DESIGN 0,0 1") fails :bad_point
 expect parse("DESIGN 0,0 1,2,3") fails :bad_number

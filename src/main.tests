@@ -32,7 +32,7 @@ test "each connection sets its own design, once" with scenarios {
 test "an unknown command or an overlong line closes the connection" with scenarios {
   with_server(() => {
     expect send_last("a", "HELLO\nDESIGN 0,4 10,4\n")
-      == "ERR unknown_command the commands are DESIGN, REACH, LAYERS, GAP, SECTION and END\n"
+      == "ERR unknown_command the commands are DESIGN, REACH, LAYERS, GAP, SECTION, SUMMARY and END\n"
     expect send_last("b", "DESIGN" + " 0,0".repeat(140_000))
       == "ERR line_too_long a line has at most 524288 bytes\n"
   })

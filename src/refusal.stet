@@ -1,6 +1,6 @@
 // Why a line was refused. The client gets "ERR", the case's name and its advice.
 pub table Refusal  | advice: Str {
-  unknown_command  | "the commands are DESIGN, REACH, LAYERS, GAP, SECTION and END"
+  unknown_command  | "the commands are DESIGN, REACH, LAYERS, GAP, SECTION, SUMMARY and END"
   unfinished_line  | "the last line had no line ending, so it was not used"
   bad_arguments    | "the command has too many or too few words"
   bad_number       | "a number is in meters, with at most three decimal places"
@@ -15,7 +15,7 @@ pub table Refusal  | advice: Str {
   layer_order      | "the heights between layers must rise"
   reach_order      | "a reach must end after it begins, and not begin before the last one ends"
   too_many_reaches | "there are at most 200 reaches"
-  no_plan          | "send DESIGN or REACH, LAYERS and GAP before any section"
+  no_plan          | "send DESIGN or REACH, LAYERS and GAP before SECTION or SUMMARY"
   chainage_order   | "each section must be further along than the last"
   already_set      | "that is already set for this connection"
 }

@@ -1,4 +1,4 @@
-// What the client is told about a section, and how that's written.
+// What the client is told about a section or the whole site, and how that's written.
 import ./layers { Name }
 import ./profile { Chainage, Meters }
 import ./spans { Spans }
@@ -47,18 +47,57 @@ pub data Totals {
 pub fn Totals.lines(self) -> Text {
   var text = ""
   for i, name in @names {
-    text.add("LAYER {name} {volumes_text(@stretch.layers[i], @running.layers[i])}\n")
+    text.add("LAYER {name} {progress_text(@stretch.layers[i], @running.layers[i])}\n")
   }
 
-  text.add("TOTAL {volumes_text(@stretch.total, @running.total)}")
+  text.add("TOTAL {progress_text(@stretch.total, @running.total)}")
   text + " running_unsurveyed={@running_unsurveyed}\nOK\n"
+}
+
+// One reach's figures so far. `unsurveyed` is in square meters, and is rounded up.
+pub data Subtotal { reach: Name, volumes: Breakdown, unsurveyed: Int }
+
+pub type Summary {
+  pub readonly names: List<Name>,  // of the layers, in the order of each reach's volumes
+  pub readonly reaches: List<Subtotal>,
+  pub readonly site: Volumes,
+  pub readonly unsurveyed: Int,
+}
+  claim @site.add == @reaches.sum(each => each.volumes.total.add)
+  claim @site.remove == @reaches.sum(each => each.volumes.total.remove)
+  claim @unsurveyed == @reaches.sum(each => each.unsurveyed)
+
+pub fn Summary.new(take names: List<Name>, take reaches: List<Subtotal>) -> Summary {
+  site = Volumes {
+    add: reaches.sum(each => each.volumes.total.add),
+    remove: reaches.sum(each => each.volumes.total.remove),
+  }
+
+  unsurveyed = reaches.sum(each => each.unsurveyed)
+  Summary { names, reaches, site, unsurveyed }
+}
+
+pub fn Summary.lines(self) -> Text {
+  var text = ""
+  for each in @reaches {
+    for i, name in @names {
+      text.add("VOLUME {each.reach} {name} {volumes_text(each.volumes.layers[i])}\n")
+    }
+
+    text.add("SUBTOTAL {each.reach} {volumes_text(each.volumes.total)}")
+    text.add(" unsurveyed={each.unsurveyed}\n")
+  }
+
+  text + "SITE {volumes_text(@site)} unsurveyed={@unsurveyed}\nOK\n"
 }
 
 fn meters_text(length: Meters) -> Text { length.text().without_trailing_zeros() }
 
 fn range_text(from: Meters, to: Meters) -> Text { "{meters_text(from)}..{meters_text(to)}" }
 
-fn volumes_text(stretch: Volumes, running: Volumes) -> Text {
+fn volumes_text(volumes: Volumes) -> Text { "add={volumes.add} remove={volumes.remove}" }
+
+fn progress_text(stretch: Volumes, running: Volumes) -> Text {
   "add={stretch.add} remove={stretch.remove} running_add={running.add} running_remove={running.remove}"
 }
 

@@ -72,6 +72,7 @@ pub fn Session.run(edit self, take command: Command) -> Text {
       and (fails or @settings() == Draft { ..before, gap_limit })
     :reach(_) => true
     :section(_, _) => @settings() == before
+    :summary => identical(self, old self)
     :end => succeeds and identical(self, old self)
   }
 
@@ -113,7 +114,12 @@ pub fn Session.run(edit self, take command: Command) -> Text {
     @stage is :surveying(kept) and identical(kept, next)
   }
 
-  claim if succeeds and old command is not :section(_, _) { result == "OK\n" }
+  // A summary is given whenever a section could be sent, and is that of the same survey.
+  claim if old command is :summary {
+    if @survey() is some(survey) { succeeds and result == survey.summary().lines() } else { fails }
+  }
+
+  claim if succeeds and old command is not :section(_, _) | :summary { result == "OK\n" }
 
   match take command {
     :design(profile) => @edit_plan(draft => set_once(edit draft.design, Design.uniform(profile)))
@@ -127,6 +133,7 @@ pub fn Session.run(edit self, take command: Command) -> Text {
       @stage = :surveying(survey)
       return reply
     }
+    :summary => return (@survey() else fail Refusal.no_plan).summary().lines()
     :end => {}
   }
 

@@ -265,10 +265,89 @@ test "reaches come in order, without DESIGN, until a section is accepted" {
   expect session.send("REACH bank 100 120 0,1 5,1") fails :same_name
   expect session.send("DESIGN 0,1 5,1") fails :already_set
   expect session.send("SECTION 0 0,0") fails :no_width
+  expect session.send("SUMMARY all") fails :bad_arguments
+  expect session.send("SUMMARY").ends_with("\nSITE add=0 remove=0 unsurveyed=1700\nOK\n")
   expect session.send("REACH x 100 120 0,1 5,1") == "OK\n"
+  expect session.send("SUMMARY").ends_with("\nSITE add=0 remove=0 unsurveyed=1800\nOK\n")
   _ = session.send("SECTION 0 0,0 5,0")
   expect session.send("REACH y 120 130 0,1 5,1") fails :already_set
 
   var uniform = start_with(["DESIGN 0,1 5,1"])
   expect uniform.send("REACH x 0 10 0,1 5,1") fails :already_set
+}
+
+test "a summary waits for the whole plan" {
+  var session = Session.new()
+  for line in ["REACH a 0 1 0,1 5,1", "GAP 50", "LAYERS all"] {
+    expect session.send("SUMMARY") fails :no_plan
+    expect session.send(line) == "OK\n"
+  }
+
+  expect session.send("SUMMARY").ends_with("OK\n")
+}
+
+test "a summary has each reach's volumes and what's left of it, and changes nothing" {
+  var session = bank_and_quay()
+  _ = session.send("SECTION 10 0,-2 20,-2")
+  _ = session.send("SECTION 50 0,-4 20,-4")
+  for _ in 0..2 {
+    expect session.send("SUMMARY").lines() == [
+      "VOLUME bank sand add=600 remove=0",
+      "VOLUME bank topping add=400 remove=0",
+      "SUBTOTAL bank add=1000 remove=0 unsurveyed=100",
+      "VOLUME quay sand add=1200 remove=0",
+      "VOLUME quay topping add=1600 remove=0",
+      "SUBTOTAL quay add=2800 remove=0 unsurveyed=1000",
+      "SITE add=3800 remove=0 unsurveyed=1100",
+      "OK",
+    ]
+  }
+}
+
+test "the reaches' volumes are rounded so that they add up to the running volume" {
+  var session = start_with([
+    "REACH a 0 1 0,0.4 1,0.4",
+    "REACH b 1 2 0,0.4 1,0.4",
+    "REACH c 2 3 0,0.4 1,0.4",
+    "LAYERS all",
+    "GAP 5",
+  ])
+  _ = session.send("SECTION 0 0,0 1,0")
+  _ = session.send("SECTION 3 0,0 1,0")
+  expect session.send("SUMMARY").lines().filter(line => not line.starts_with("SUBTOTAL ")) == [
+    "VOLUME a all add=0 remove=0",
+    "VOLUME b all add=1 remove=0",
+    "VOLUME c all add=0 remove=0",
+    "SITE add=1 remove=0 unsurveyed=0",
+    "OK",
+  ]
+}
+
+test "with DESIGN, a summary has one reach, from the first section to the last" {
+  var session = start("0,4 60,4 100,-6", layers: "sand 0 topping", gap: "50")
+  for section in ["0 0,-2 50,-4 100,-4", "25 0,-3 50,-5 100,-2"] {
+    expect session.send("SUMMARY").contains("\nSUBTOTAL design add=0 remove=0 unsurveyed=0\n")
+    _ = session.send("SECTION {section}")
+  }
+
+  _ = session.send("SECTION 100 0,-3 50,-5 100,-7")
+  expect session.send("SUMMARY").lines() == [
+    "VOLUME design sand add=7685 remove=423",
+    "VOLUME design topping add=6800 remove=0",
+    "SUBTOTAL design add=14485 remove=423 unsurveyed=7500",
+    "SITE add=14485 remove=423 unsurveyed=7500",
+    "OK",
+  ]
+}
+
+test "the largest reach doesn't overflow" {
+  var session = start_with([
+    "REACH all -10000000 10000000 -100000,1000 100000,1000",
+    "LAYERS sand",
+    "GAP 20000000",
+  ])
+  expect session.send("SUMMARY").contains("\nSITE add=0 remove=0 unsurveyed=4000000000000\n")
+  _ = session.send("SECTION -10000000 -100000,-1000 100000,-1000")
+  _ = session.send("SECTION 10000000 -100000,-1000 100000,-1000")
+  expect session.send("SUMMARY").contains("\nSITE add=8000000000000000 remove=0 unsurveyed=0\n")
 }

@@ -5,11 +5,11 @@
 import ./design { Part }
 import ./profile { Chainage, GapLimit, Meters, Profile }
 import ./refusal { Refusal }
-import ./report { Report, Totals, Unsurveyed }
+import ./report { Report, Subtotal, Summary, Totals, Unsurveyed }
 import ./section { Plan, Section, measure }
 import ./spans { Span, Spans, covers, is_in, is_sounded }
 import ./strip { Areas }
-import ./volumes { Breakdown, Tally, Volumes }
+import ./volumes { Breakdown, Ledger, Tally }
 
 pub type Survey {
   pub readonly plan: Plan,
@@ -17,29 +17,33 @@ pub type Survey {
   pub readonly parts_left: List<Part> = [],  // of the stretch that ends at `last`
   start: Section? = none,                    // of that stretch, until it's finished
   before: List<Tally>,                       // the tallies as they were at its start
-  tallies: List<Tally>,
-  unsurveyed_area: i128 = 0,  // seen from above, in square millimeters
+  ledgers: List<Ledger>,                     // for each layer
+  unsurveyed: List<i128>,                    // for each reach, the square millimeters reported
 }
-  claim @tallies.size == @before.size == @plan.layers.all.size
-  claim every i, tally in @tallies {
-    @before[i].add <= tally.add and @before[i].remove <= tally.remove
+  claim @ledgers.size == @before.size == @plan.layers.all.size
+  claim every i, ledger in @ledgers {
+    ledger.by_reach.size == @plan.design.reaches.size
+      and @before[i].add <= ledger.tally.add
+      and @before[i].remove <= ledger.tally.remove
   }
-  claim @unsurveyed_area >= 0
+
+  claim @unsurveyed.size == @plan.design.reaches.size and every area in @unsurveyed { area >= 0 }
   claim every part in @parts_left { part.reach < @plan.design.reaches.size }
   claim if @start is some(start) { start.follows(@plan) }
   claim if @last is some(last) { last.follows(@plan) }
   claim if @last is none {
     @parts_left.is_empty()
-      and @unsurveyed_area == 0
-      and every tally in @tallies { tally.add == 0 and tally.remove == 0 }
+      and (every area in @unsurveyed { area == 0 })
+      and every ledger in @ledgers { ledger.tally.add == 0 and ledger.tally.remove == 0 }
   }
 
 pub fn Survey.new(take plan: Plan) -> Survey {
-  claim identical(result.plan, plan) and result.last is none and result.unsurveyed_area == 0
-  claim every tally in result.tallies { tally.add == 0 and tally.remove == 0 }
+  claim identical(result.plan, plan) and result.last is none
 
-  tallies = plan.layers.all.map(_ => Tally())
-  Survey { plan, before: tallies, tallies }
+  reach_count = plan.design.reaches.size
+  before = plan.layers.all.map(_ => Tally())
+  ledgers = plan.layers.all.map(_ => Ledger(reach_count))
+  Survey { plan, before, ledgers, unsurveyed: List.filled(reach_count, i128(0)) }
 }
 
 pub fn Survey.add_section(edit self, chainage: Chainage, take ground: Profile) -> Report {
@@ -61,8 +65,10 @@ pub fn Survey.add_section(edit self, chainage: Chainage, take ground: Profile) -
   }
 
   // Only those parts add to the totals.
-  claim @tallies == old @tallies and @unsurveyed_area == old @unsurveyed_area
-  claim if succeeds { @before == @tallies }
+  claim @ledgers == old @ledgers and @unsurveyed == old @unsurveyed
+  claim if succeeds {
+    every i, ledger in @ledgers { @before[i] == ledger.tally }
+  }
 
   // The areas that are reported are those of this ground in the reach that holds it, as `follows`
   // says, and each has its layer's name.
@@ -80,7 +86,7 @@ pub fn Survey.add_section(edit self, chainage: Chainage, take ground: Profile) -
   report = Report { names, crossings: section.crossings, areas: section.areas }
   @parts_left = @plan.design.parts(@last?.chainage, chainage)
   @start = replace(edit @last, section)
-  @before = @tallies
+  for i, ledger in @ledgers { @before[i] = ledger.tally }
   report
 }
 
@@ -96,7 +102,7 @@ pub fn Survey.add_part(edit self) -> Unsurveyed {
   claim @start == old @start and @before == old @before
 
   // No volume is claimed before the first section, or across a gap that's wider than the limit.
-  claim if not @is_stretch_short() { @tallies == old @tallies }
+  claim if not @is_stretch_short() { @ledgers == old @ledgers }
 
   // Each offset of the reach's design is reported as unsurveyed, unless both sections have the
   // ground there and they're close enough together.
@@ -128,11 +134,12 @@ pub fn Survey.add_part(edit self) -> Unsurveyed {
         measured,
       ) returns second {
     splits(across, measured, result.offsets)
-      and have_grown(old @tallies, @tallies, first, second, next.to - next.from)
+      and have_grown(old @ledgers, @ledgers, next, first, second)
   }
 
-  // The unsurveyed total grows by just the patches that are reported.
-  claim @unsurveyed_area == old @unsurveyed_area + seabed_area(result)
+  // The unsurveyed area grows by just the patches that are reported, and in this reach alone.
+  claim @unsurveyed.sum() == (old @unsurveyed).sum() + seabed_area(result)
+  claim every reach, area in @unsurveyed { reach == next.reach or area == (old @unsurveyed)[reach] }
 
   part = @parts_left.remove(0)
   length = part.to - part.from
@@ -143,13 +150,13 @@ pub fn Survey.add_part(edit self) -> Unsurveyed {
     if not measured.all.is_empty() {
       first = start.areas_within(@plan, part.reach, measured)
       second = end.areas_within(@plan, part.reach, measured)
-      _ = add_stretch(edit @tallies, first, second, length)
+      for i, edit ledger in @ledgers { ledger.add_part(part.reach, first[i], second[i], length) }
     }
 
     offsets = measured.missing_from(whole)
   }
 
-  @unsurveyed_area += i128(offsets.width().units) * length.units
+  @unsurveyed[part.reach] += i128(offsets.width().units) * length.units
   Unsurveyed { from: part.from, to: part.to, offsets }
 }
 
@@ -159,28 +166,79 @@ pub fn Survey.finish_stretch(edit self) -> Totals {
 
   // Each figure has its layer's name.
   claim result.names == @plan.layers.all.map(layer => layer.name)
-  claim result.stretch.layers.size == result.running.layers.size == @tallies.size
+  claim result.stretch.layers.size == result.running.layers.size == @ledgers.size
 
   // No stretch takes back what an earlier one reported.
   claim every layer in result.stretch.layers { layer.add >= 0 and layer.remove >= 0 }
 
   // The running volumes are the rounded tallies, and grow by just what's reported for the stretch.
   claim every i, running in result.running.layers {
-    running == @tallies[i].rounded()
+    running == @ledgers[i].tally.rounded()
       and running.add == @before[i].rounded().add + result.stretch.layers[i].add
       and running.remove == @before[i].rounded().remove + result.stretch.layers[i].remove
   }
 
   // The unsurveyed total is shown rounded up.
-  claim 0 <= result.running_unsurveyed * 1_000_000 - @unsurveyed_area < 1_000_000
+  claim is_rounded_up(result.running_unsurveyed, @unsurveyed.sum())
 
   @start = none  // The session is copied for each line, so it keeps no more than it needs.
   Totals {
     names: @plan.layers.all.map(layer => layer.name),
-    stretch: Breakdown(List.filled_by(@tallies.size, i => @tallies[i].since(@before[i]))),
-    running: Breakdown(@tallies.map(tally => tally.rounded())),
-    running_unsurveyed: Int((@unsurveyed_area + 999_999) / 1_000_000),
+    stretch: Breakdown(List.filled_by(@ledgers.size, i => @ledgers[i].tally.since(@before[i]))),
+    running: Breakdown(@ledgers.map(ledger => ledger.tally.rounded())),
+    running_unsurveyed: square_meters(@unsurveyed.sum()),
   }
+}
+
+pub fn Survey.summary(self) -> Summary {
+  require @parts_left.is_empty()
+  claim result.names == @plan.layers.all.map(layer => layer.name)
+  claim result.reaches.size == @plan.design.reaches.size
+  claim every reach, subtotal in result.reaches { @has_subtotal(reach, subtotal) }
+
+  reaches = List.filled_by(@plan.design.reaches.size, reach => @subtotal(reach))
+  Summary(@plan.layers.all.map(layer => layer.name), reaches)
+}
+
+fn Survey.subtotal(self, reach: Size) -> Subtotal {
+  require reach < @plan.design.reaches.size
+  claim @has_subtotal(reach, result)
+
+  var area = @unsurveyed[reach]
+  if @plan.design.part_in(reach, @last?.chainage, none) is some(ahead) {
+    across = spans.extent(@plan.design.reaches[reach].profile)
+    area += i128((across.to - across.from).units) * (ahead.to - ahead.from).units
+  }
+
+  Subtotal {
+    reach: @plan.design.reaches[reach].name,
+    volumes: Breakdown(@ledgers.map(ledger => ledger.by_reach[reach])),
+    unsurveyed: square_meters(area),
+  }
+}
+
+// Whether the subtotal has the reach's name, its share of each layer, and as unsurveyed, the
+// patches that were reported in it and all of it that's beyond the last section.
+spec fn Survey.has_subtotal(self, index: Int, subtotal: Subtotal) -> Bool {
+  reach = @plan.design.reaches.get(index) else return false
+  across = spans.extent(reach.profile)
+  reached = if @last is some(last) { max(last.chainage, reach.from) } else { reach.from }
+  ahead = if @plan.design.is_uniform { 0 } else { max(reach.to.units - reached.units, 0) }
+  subtotal.reach == reach.name
+    and subtotal.volumes.layers.size == @ledgers.size
+    and (every i, ledger in @ledgers { subtotal.volumes.layers[i] == ledger.by_reach[index] })
+    and is_rounded_up(
+      subtotal.unsurveyed,
+      @unsurveyed[index] + (across.to.units - across.from.units) * ahead,
+    )
+}
+
+fn square_meters(square_millimeters: i128) -> Int {
+  Int((square_millimeters + 999_999) / 1_000_000)
+}
+
+spec fn is_rounded_up(shown: Int, square_millimeters: Int) -> Bool {
+  0 <= shown * 1_000_000 - square_millimeters < 1_000_000
 }
 
 // Whether the stretch has a section at each end, and they're within the gap limit of each other.
@@ -201,18 +259,16 @@ spec fn seabed_area(patches: Unsurveyed) -> Int {
     * (patches.to.units - patches.from.units)
 }
 
-// Whether each layer has grown by the average of its areas at the two ends, times the length. A
-// tally's unit is half of an area's times a millimeter, which takes care of the halving.
+// Whether each layer has grown by its own areas at the two ends, over the part's length.
 spec fn have_grown(
-  before: [Tally],
-  after: [Tally],
+  before: [Ledger],
+  after: [Ledger],
+  part: Part,
   start: [Areas],
   end: [Areas],
-  length: Meters,
 ) -> Bool {
   before.size == after.size == start.size == end.size and every i in 0..after.size {
-    after[i].add == before[i].add + (start[i].add + end[i].add) * length.units
-      and after[i].remove == before[i].remove + (start[i].remove + end[i].remove) * length.units
+    after[i].has_grown_from(before[i], part.reach, start[i], end[i], part.to - part.from)
   }
 }
 
@@ -229,24 +285,4 @@ fn measurable(start: Section, end: Section, limit: GapLimit, design: Span) -> Sp
 
   if end.chainage - start.chainage > limit { return Spans.empty() }
   start.sounded.shared_with(end.sounded).shared_with(Spans.of(design))
-}
-
-fn add_stretch(
-  edit tallies: List<Tally>,
-  start: [Areas],
-  end: [Areas],
-  length: Meters,
-) -> List<Volumes> {
-  var stretch = List<Volumes>()
-  for i in 0..tallies.size {
-    invariant stretch.size == i and tallies.size == (old tallies).size
-    invariant every k in 0..i {
-      (old tallies)[k].rounded().add + stretch[k].add == tallies[k].rounded().add
-        and (old tallies)[k].rounded().remove + stretch[k].remove == tallies[k].rounded().remove
-    }
-
-    stretch.push(tallies[i].add_stretch(start[i], end[i], length))
-  }
-
-  stretch
 }

@@ -49,6 +49,47 @@ pub fn Tally.rounded(self) -> Volumes {
 
 fn nearest_cubic_meter(volume: ExactVolume) -> Int { Int((volume + cubic_meter / 2) / cubic_meter) }
 
+// One layer's running volumes, and how many of their whole cubic meters each reach has.
+pub type Ledger { pub readonly tally: Tally, pub readonly by_reach: List<Volumes> }
+  claim @by_reach.sum(share => share.add) == @tally.rounded().add
+  claim @by_reach.sum(share => share.remove) == @tally.rounded().remove
+  claim every share in @by_reach { share.add >= 0 and share.remove >= 0 }
+
+pub fn Ledger.new(reach_count: Size) -> Ledger {
+  claim result.tally.add == 0 and result.tally.remove == 0 and result.by_reach.size == reach_count
+
+  Ledger { tally: Tally(), by_reach: List.filled(reach_count, Volumes {}) }
+}
+
+// A reach gets what the rounded volumes grow by in its parts. Those come in order along the shore,
+// so it ends up with the rounded volumes to its end, less the rounded volumes to its beginning.
+pub fn Ledger.add_part(edit self, reach: Size, start: Areas, end: Areas, length: Meters) {
+  require reach < @by_reach.size and length > 0
+  claim @has_grown_from(old self, reach, start, end, length)
+
+  growth = @tally.add_stretch(start, end, length)
+  @by_reach[reach].add += growth.add
+  @by_reach[reach].remove += growth.remove
+}
+
+// Whether the layer has grown by the average of its areas at the two ends, times the length, and in
+// that reach alone. A tally's unit is half of an area's times a millimeter, which does the halving.
+pub spec fn Ledger.has_grown_from(
+  self,
+  before: Ledger,
+  reach: Int,
+  start: Areas,
+  end: Areas,
+  length: Meters,
+) -> Bool {
+  @tally.add == before.tally.add + (start.add + end.add) * length.units
+    and @tally.remove == before.tally.remove + (start.remove + end.remove) * length.units
+    and @by_reach.size == before.by_reach.size
+    and every other in 0..@by_reach.size {
+      other == reach or @by_reach[other] == before.by_reach[other]
+    }
+}
+
 // Every volume that's reported comes from one of these.
 pub type Breakdown { pub readonly layers: List<Volumes>, pub readonly total: Volumes }
   claim @total.add == @layers.sum(layer => layer.add)
