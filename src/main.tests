@@ -139,7 +139,7 @@ test "clients that survey at once each get their own volumes" with scenarios {
 test "random surveys that run at once each agree with the model" (seed: u64) with scenarios {
   with_server(() => {
     _ = simulate(only: [], () => tasks.map_index(3, i => {
-      site = model.random_site(seed -% u64(i))
+      site = model.Site { ..model.random_site(seed -% u64(i)), max_reaches: 6 * i }
       model.check_random_survey(seed +% u64(i), site, line => send("client-{i}", "{line}\n"))
     }))
   })
