@@ -569,3 +569,24 @@ pub fn check_random_survey(seed: u64, site: Site, send: fn(Str) -> Text) {
 
   model.check_summary(send("SUMMARY"), sums)
 }
+
+// Returns the lines of a random survey, and of the same one with a reach split in two. The split is
+// often right at a section.
+pub fn random_split(seed: u64, site: Site) -> (List<Text>, List<Text>) {
+  var rng = random.new(seed), model = random_plan(edit rng, site), sections = List<Section>()
+  for _ in 0..8 {
+    sections.push(model.random_section(edit rng, sections.last()?.chainage else site.start))
+  }
+
+  // A reach of one millimeter can't be split, so the last one is made longer than that.
+  model.reaches[model.reaches.size - 1].to += 1.0
+  reach = rng.choice(model.reaches.filter(each => each.to - each.from > 1.0)) else panic("none is")
+  var places = sections.map(each => each.chainage).filter(at => reach.from < at < reach.to)
+  places.push(reach.from + 1.0 + random_below(edit rng, reach.to - reach.from - 1.0))
+  at = rng.choice(places) else panic("one was just added")
+  halves: List<Reach> = [Reach { ..reach, to: at }, Reach { ..reach, name: "rest", from: at }]
+  split = model.reaches.flat_map(each => if each.name == reach.name { halves } else { [each] })
+
+  rest = model.plan_lines()[1..] + sections.map(each => each.line())
+  (model.reaches.map(each => each.line()) + rest, split.map(each => each.line()) + rest)
+}

@@ -28,3 +28,23 @@ test "so do those on sites of every size" (seed: u64, site_seed: u64) {
   site = model.Site { ..model.random_site(site_seed), max_reaches: 8 }
   model.check_random_survey(seed, site, line => respond(edit session, line).text)
 }
+
+fn volume_lines(survey: [Text]) -> List<Text> {
+  var session = Session.new(), found = List<Text>()
+  for line in survey {
+    reply = respond(edit session, line).text
+    expect reply.ends_with("OK\n")
+    for row in reply.lines() {
+      if row.starts_with("LAYER ") or row.starts_with("TOTAL ") { found.push(row) }
+    }
+  }
+
+  found
+}
+
+test "splitting a reach in two changes no LAYER or TOTAL line" (seed: u64, site_seed: u64) {
+  site = model.Site { ..each(model.small_site, model.random_site(site_seed)), max_reaches: 6 }
+  (whole, split) = model.random_split(seed, site)
+  expect split.size == whole.size + 1
+  expect volume_lines(split) == volume_lines(whole)
+}
