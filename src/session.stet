@@ -50,15 +50,23 @@ fn Session.survey(self) -> Survey? {
   }
 }
 
-// This is for claims, which can't call a function that edits its argument.
+// These two are for claims, which can't call a function that edits its argument.
 fn with_section(survey: Survey, chainage: Chainage, ground: Profile) -> Survey {
   var next = copy survey
   _ = answer_section(edit next, chainage, ground)
   next
 }
 
-// Carries out a command, and returns the reply.
+fn with_next_part(survey: Survey) -> Survey {
+  var next = copy survey
+  _ = answer_next_part(edit next)
+  next
+}
+
+// Carries out a command, and returns the reply. If a section's stretch has several parts, that's
+// only as far as the first of them, and `resume` gives the rest.
 pub fn Session.run(edit self, take command: Command) -> Text {
+  require not @is_replying()
   claim if fails { identical(self, old self) }
 
   // Each part of the plan is accepted once, and stays as it was sent.
@@ -140,10 +148,46 @@ pub fn Session.run(edit self, take command: Command) -> Text {
   "OK\n"
 }
 
+pub fn Session.is_replying(self) -> Bool {
+  @stage is :surveying(survey) and not survey.parts_left.is_empty()
+}
+
+// Returns the next piece of a section's reply.
+pub fn Session.resume(edit self) -> Text {
+  require @is_replying()
+
+  // The survey that's kept is one part further on, and the piece is that part's.
+  claim if old @stage is :surveying(survey) and with_next_part(survey) returns next {
+    @stage is :surveying(kept) and identical(kept, next)
+  }
+
+  claim last answer_next_part returned piece and result == piece
+
+  :surveying(survey) = edit @stage else panic("only a survey has parts left")
+  answer_next_part(edit survey)
+}
+
 fn answer_section(edit survey: Survey, chainage: Chainage, take ground: Profile) -> Text {
-  var text = survey.add_section(chainage, ground).lines()
-  while not survey.parts_left.is_empty() { text.add(survey.add_part().lines()) }
-  text + survey.finish_stretch().lines()
+  require survey.parts_left.is_empty()
+  claim Survey.add_section.calls.size <= 1
+  claim if succeeds {
+    last Survey.add_section(_, chainage, ground) returned report
+      and last answer_next_part returned piece
+      and result == report.lines() + piece
+  }
+
+  survey.add_section(chainage, ground).lines() + answer_next_part(edit survey)
+}
+
+fn answer_next_part(edit survey: Survey) -> Text {
+  // Each part's patches are reported, and the totals come only when no part is left out of them.
+  claim Survey.add_part.calls.size == if old survey.parts_left.is_empty() { 0 } else { 1 }
+  claim Survey.finish_stretch.calls.size == if survey.parts_left.is_empty() { 1 } else { 0 }
+  claim if last Survey.add_part returned patches { result.starts_with(patches.lines()) }
+  claim if last Survey.finish_stretch returned totals { result.ends_with(totals.lines()) }
+
+  patches = if survey.parts_left.is_empty() { "" } else { survey.add_part().lines() }
+  if survey.parts_left.is_empty() { patches + survey.finish_stretch().lines() } else { patches }
 }
 
 fn Session.edit_plan(edit self, change: fn(edit Draft) fails Refusal) {

@@ -1,6 +1,10 @@
 // These tests send lines, and look at the replies as a client would get them.
 
-fn Session.send(edit self, line: Str) -> Text { @run(command.parse(line)) }
+fn Session.send(edit self, line: Str) -> Text {
+  var reply = @run(command.parse(line))
+  while @is_replying() { reply.add(@resume()) }
+  reply
+}
 
 fn start(design: Str, layers: Str = "sand", gap: Str = "100") -> Session {
   var session = Session.new()

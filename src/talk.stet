@@ -44,9 +44,17 @@ fn answer_lines(edit connection: listener.Connection) {
 
     line = bytes.utf8_lossy()
     if line.is_blank() { continue }
-    reply = respond_off_core(edit session, line)
+    reply = off_core(edit session, next => respond(edit next, line))
     connection.send_while_reading(reply.text, max_read_ahead)
     if reply.is_last { return }
+
+    // A stretch through 200 reaches can take a minute, and have 200 MB of patches. One part at a
+    // time, it takes no more memory than any other, and no longer a turn on a helper thread.
+    while session.is_replying() {
+      connection.mark_idle()  // So a shutdown gives its reason, and doesn't reset the connection.
+      piece = off_core(edit session, next => Reply { text: next.resume(), is_last: false })
+      connection.send_while_reading(piece.text, max_read_ahead)
+    }
   }
 }
 
@@ -76,10 +84,10 @@ data Reply { text: Text, is_last: Bool }
 
 // The largest section takes most of a second, which other clients shouldn't have to wait for. A
 // helper thread can't edit the session, so it works on a copy.
-fn respond_off_core(edit session: Session, line: Str) -> Reply {
+fn off_core(edit session: Session, work: pure fn(edit Session) -> Reply) -> Reply {
   outcome = cores.compute(() => {
     var next = copy session
-    reply = respond(edit next, line)
+    reply = work(edit next)
     (next, reply)
   })
 

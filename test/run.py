@@ -58,6 +58,38 @@ def check_largest_sections():
         assert abs(total[kind] - 19_999 * 2_500 * 10) <= 16
 
 
+def check_most_patches():
+    """One stretch has about 13,000 patches in each of 200 reaches, which is more than fits in memory.
+
+    Each section knows 9 m in every 14, and the two share 2 m in every 7.
+    """
+    def ground(shift):
+        offsets = (shift + 14 * (i // 3) + 4.5 * (i % 3) for i in range(19_998))
+        return " ".join(f"{offset - 100_000},0" for offset in offsets)
+
+    start = -10_000_000
+    lines = ["LAYERS sand", "GAP 4.5"]
+    for i in range(200):
+        lines.append(f"REACH r{i} {start + i / 50:.2f} {start + (i + 1) / 50:.2f} -100000,1 0,1")
+    lines += [f"SECTION {start} {ground(0)}", f"SECTION {start + 4} {ground(7)}", "SUMMARY", "END"]
+    with socket.create_connection(("127.0.0.1", PORT), timeout=60) as connection:
+        connection.sendall("".join(line + "\n" for line in lines).encode())
+        patches, others = 0, []
+        for line in connection.makefile("rb"):
+            if line.startswith(b"UNSURVEYED "):
+                patches += 1
+            else:
+                others.append(line.decode())
+
+    shared = 2 * 6_666 - 1
+    assert patches == 200 * (shared + 1)
+    volume, unsurveyed = 4 * 2 * shared, 4 * (100_000 - 2 * shared)
+    total = f"add={volume} remove=0 running_add={volume} running_remove=0"
+    assert f"TOTAL {total} running_unsurveyed={unsurveyed}\n" in others
+    assert others[-3].startswith(f"SITE add={volume} remove=0 ")
+    assert others.count("OK\n") == len(lines)
+
+
 def check_upload_before_reading():
     """About 12 MB goes up, and the replies are far more than the sockets can hold meanwhile."""
     ground = " ".join(f"{offset},-2.000" for offset in range(0, 101, 5))
@@ -166,12 +198,34 @@ def check_shutdown_while_measuring(server):
     assert server.wait(10) == 0
 
 
+def check_shutdown_within_a_reply(server):
+    """A stretch has a minute's work in its parts. Whole lines come, and then the reason."""
+    lines = [f"REACH r{i} {i} {i + 1} -100000,0 0,0" for i in range(200)]
+    lines += [f"LAYERS {MOST_LAYERS}", "GAP 200"] + [f"SECTION {i} {zigzag(1000)}" for i in (0, 200)]
+    with socket.create_connection(("127.0.0.1", PORT), timeout=60) as connection:
+        connection.sendall("".join(line + "\n" for line in lines).encode())
+        replies = connection.makefile()
+        while not next(replies).startswith("UNSURVEYED "):
+            pass
+        server.terminate()
+        rest = replies.read().splitlines()
+    patches = [f"chainage={i // 2}..{i // 2 + 1} offset={('-100000..-99999', '-4..0')[i % 2]}"
+               for i in range(1, len(rest))]
+    assert rest[:-1] == [f"UNSURVEYED {patch}" for patch in patches]
+    assert rest[-1] == "ERR shutting_down the server is stopping"
+    assert server.wait(10) == 0
+
+
 with running_server("4G") as server:
     check_largest_sections()
     check_upload_before_reading()
     check_many_clients()
     check_unfinished_line()
     check_shutdown_while_measuring(server)
+
+with running_server("256M") as server:
+    check_most_patches()
+    check_shutdown_within_a_reply(server)
 
 with running_server("256M"):
     check_full_server("0,1 10,1", "sand", [f"{i} 0,0 10,0" for i in range(16_000)])
