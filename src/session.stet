@@ -169,7 +169,7 @@ pub fn Session.resume(edit self) -> Text {
 
 fn answer_section(edit survey: Survey, chainage: Chainage, take ground: Profile) -> Text {
   require survey.parts_left.is_empty()
-  claim Survey.add_section.calls.size <= 1
+  claim Survey.add_section.calls.size <= 1 and answer_next_part.calls.size <= 1
   claim if succeeds {
     last Survey.add_section(_, chainage, ground) returned report
       and last answer_next_part returned piece

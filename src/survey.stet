@@ -2,7 +2,7 @@
 //
 // Each section ends a stretch. After `add_section`, call `add_part` for each of the stretch's
 // parts, and then `finish_stretch`.
-import ./design { Part }
+import ./design { Part, Reach }
 import ./profile { Chainage, GapLimit, Meters, Profile }
 import ./refusal { Refusal }
 import ./report { Report, Subtotal, Summary, Totals, Unsurveyed }
@@ -196,6 +196,15 @@ pub fn Survey.summary(self) -> Summary {
   claim result.reaches.size == @plan.design.reaches.size
   claim every reach, subtotal in result.reaches { @has_subtotal(reach, subtotal) }
 
+  // For each layer, the reaches add up exactly to its running volume, and none is negative.
+  claim every i, ledger in @ledgers {
+    (every each in result.reaches {
+      each.volumes.layers[i].add >= 0 and each.volumes.layers[i].remove >= 0
+    })
+      and result.reaches.sum(each => each.volumes.layers[i].add) == ledger.tally.rounded().add
+      and result.reaches.sum(each => each.volumes.layers[i].remove) == ledger.tally.rounded().remove
+  }
+
   reaches = List.filled_by(@plan.design.reaches.size, reach => @subtotal(reach))
   Summary(@plan.layers.all.map(layer => layer.name), reaches)
 }
@@ -204,12 +213,11 @@ fn Survey.subtotal(self, reach: Size) -> Subtotal {
   require reach < @plan.design.reaches.size
   claim @has_subtotal(reach, result)
 
-  var area = @unsurveyed[reach]
-  if @plan.design.part_in(reach, @last?.chainage, none) is some(ahead) {
-    across = spans.extent(@plan.design.reaches[reach].profile)
-    area += i128((across.to - across.from).units) * (ahead.to - ahead.from).units
-  }
-
+  across = spans.extent(@plan.design.reaches[reach].profile)
+  ahead = @plan.design.part_in(reach, @last?.chainage, none)
+  length = if ahead is some(part) { (part.to - part.from).units } else { 0 }
+  prove length == @length_ahead(@plan.design.reaches[reach])
+  area = @unsurveyed[reach] + i128((across.to - across.from).units) * length
   Subtotal {
     reach: @plan.design.reaches[reach].name,
     volumes: Breakdown(@ledgers.map(ledger => ledger.by_reach[reach])),
@@ -222,15 +230,19 @@ fn Survey.subtotal(self, reach: Size) -> Subtotal {
 spec fn Survey.has_subtotal(self, index: Int, subtotal: Subtotal) -> Bool {
   reach = @plan.design.reaches.get(index) else return false
   across = spans.extent(reach.profile)
-  reached = if @last is some(last) { max(last.chainage, reach.from) } else { reach.from }
-  ahead = if @plan.design.is_uniform { 0 } else { max(reach.to.units - reached.units, 0) }
   subtotal.reach == reach.name
     and subtotal.volumes.layers.size == @ledgers.size
     and (every i, ledger in @ledgers { subtotal.volumes.layers[i] == ledger.by_reach[index] })
     and is_rounded_up(
       subtotal.unsurveyed,
-      @unsurveyed[index] + (across.to.units - across.from.units) * ahead,
+      @unsurveyed[index] + (across.to.units - across.from.units) * @length_ahead(reach),
     )
+}
+
+// The millimeters of a reach that are beyond the last section.
+spec fn Survey.length_ahead(self, reach: Reach) -> Int {
+  reached = if @last is some(last) { max(last.chainage, reach.from) } else { reach.from }
+  if @plan.design.is_uniform { 0 } else { max(reach.to.units - reached.units, 0) }
 }
 
 fn square_meters(square_millimeters: i128) -> Int {
