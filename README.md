@@ -45,62 +45,105 @@ The third is 75 m further on, which is over the limit, so its reply ends:
     TOTAL add=0 remove=0 running_add=14485 running_remove=423 running_unsurveyed=7500
     OK
 
+If the design changes along the shore, send a `REACH` for each length of it in place of `DESIGN`:
+
+    LAYERS sand 0 topping
+    GAP 50
+    REACH bank 0 30 0,2 10,2
+    REACH quay 30 100 0,4 20,4
+    SECTION 10 0,-2 20,-2
+    SECTION 50 0,-4 20,-4
+    SUMMARY
+
+The last line's reply is:
+
+    VOLUME bank sand add=600 remove=0
+    VOLUME bank topping add=400 remove=0
+    SUBTOTAL bank add=1000 remove=0 unsurveyed=100
+    VOLUME quay sand add=1200 remove=0
+    VOLUME quay topping add=1600 remove=0
+    SUBTOTAL quay add=2800 remove=0 unsurveyed=1000
+    SITE add=3800 remove=0 unsurveyed=1100
+    OK
+
 ## The protocol
-A command is one line of words, ended by LF or CR LF. Numbers are in meters, with up to three decimal places. A *chainage* is a distance along the shore, and an *offset* is a distance across it. Send the first three commands once each, in any order, before any section.
+A command is one line of words, ended by LF or CR LF. Numbers are in meters, with up to three decimal places. A *chainage* is a distance along the shore, and an *offset* is a distance across it. Before the first section, send the plan, in any order: `LAYERS` and `GAP` once each, and either one `DESIGN` or one or more `REACH` lines.
 
 | Command | Meaning |
 |-|-|
 | `DESIGN offset,height …` | The finished profile, which is the same all along the shore. Straight lines join the points. Offsets mustn't decrease, and two points at one offset make a vertical wall. |
+| `REACH name from to offset,height …` | The design between two chainages. Each reach has its own name, and begins at or after the end of the one before. Shore outside every reach is neither measured nor unsurveyed. |
 | `LAYERS name [height name] …` | The layers from the bottom up, with the height at which each gives way to the next. |
 | `GAP limit` | The widest gap to measure across, between two sections or two points of a section. |
 | `SECTION chainage offset,height …` | The measured ground, written like the design. Chainages must increase. |
+| `SUMMARY` | The figures so far, by reach. It changes nothing, and may be sent whenever a section could be. |
 | `END` | Closes the connection. |
 
-Every reply ends with `OK`, or is the one line `ERR code advice`. A refused line changes nothing, and you may carry on, except after `unknown_command`, `line_too_long`, `unfinished_line`, `timed_out`, `busy` or `shutting_down`, which close the connection. Before its `OK`, a section's reply has these lines:
+Every reply ends with `OK`, or is the one line `ERR code advice`. A refused line changes nothing, and you may carry on, except after `unknown_command`, `line_too_long`, `unfinished_line`, `timed_out`, `busy` or `shutting_down`, which close the connection. A shutdown may also cut a section's reply short between two reaches, and then its `ERR` comes in place of the rest. Before its `OK`, a section's reply has these lines:
 
 | Line | Meaning |
 |-|-|
 | `CROSSING` | Each offset at which the ground passes through the design. |
 | `AREA` | Each layer's square meters in this section, over the surveyed part of the design. |
-| `UNSURVEYED` | Each patch since the section before for which no volume is claimed. |
+| `UNSURVEYED` | Each patch since the section before for which no volume is claimed, by chainage and then offset. Patches aren't joined across reaches. The first section lists every reach's part before it. |
 | `LAYER` | Each layer's whole cubic meters, since the section before and since the first. |
 | `TOTAL` | The sums of the `LAYER` lines, and the square meters of seabed left unsurveyed so far. |
 
-A volume is the average of two neighboring sections' areas times the distance between them. Only the offsets that both sections cover count, so next to a short section or a hole, those areas are smaller than the `AREA` lines.
+`CROSSING` and `AREA` use the reach that holds the section's chainage, ends included, or the later one where two meet. A section outside every reach has no crossings and zero areas, but is still a neighbor.
 
-A profile may have 20,000 points, a line 512 KiB, and a plan 32 layers. Heights may be within ±1,000 m, offsets ±100 km and chainages ±10,000 km. You may send 16 MiB ahead of the replies that you've read. A connection may be silent for an hour, and a line may take a minute to arrive. If replies wait unread for an hour, the connection may be reset with no `ERR`, even while you're sending.
+The *stretch* between two sections has a *part* in each reach that it overlaps. A part's volume is the average of both sections' areas against that reach's design, times the part's length. Only the offsets that both sections cover count, so next to a short section or a hole, those areas are smaller than the `AREA` lines. The gap limit is on the whole stretch, however short its parts.
+
+A summary has these lines before its `OK`. With `DESIGN`, it has one reach named `design`, from the first section to the last.
+
+| Line | Meaning |
+|-|-|
+| `VOLUME` | For each reach and layer, the layer's volume in this and all earlier reaches, rounded, less that in the earlier ones alone, rounded. |
+| `SUBTOTAL` | The sums of a reach's `VOLUME` lines, and its square meters that aren't yet measured, including those beyond the last section. |
+| `SITE` | The sums of the `SUBTOTAL` lines. |
+
+A profile may have 20,000 points, a line 512 KiB, and a plan 32 layers and 200 reaches, with 20,000 points among them. Heights may be within ±1,000 m, offsets ±100 km and chainages ±10,000 km. You may send 16 MiB ahead of the replies that you've read. A connection may be silent for an hour, and a line may take a minute to arrive. If replies wait unread for an hour, the connection may be reset with no `ERR`, even while you're sending. Both sections are measured again for each reach between them, so the largest two take about a minute over 200 reaches.
 
 ## What's proved
 The proofs begin with a command that has been parsed, and end with the figures for its reply. They cover the calls that return, and don't rule out a panic.
 
 **Gaps and holes**
-- Between two sections that are further apart than the limit, no volume is claimed and the running volumes don't change.
-- Between neighboring sections, exactly these offsets of the design are reported as unsurveyed: all of them if the sections are too far apart, and otherwise those that either section lacks close enough points around.
-- Every other offset of the design is measured, and none is both. So no volume comes from a hole within a section.
+- A stretch's parts have all of every reach between its two sections, once each and in order, and nothing else. For the first section, they have all of every reach before it, or nothing with `DESIGN`. Each part is taken in turn, and the totals come after the last.
+- Before the first section, or between two that are further apart than the limit, no volume is claimed and the running volumes don't change.
+- In a part, exactly these offsets of its design are reported as unsurveyed: all of them in those two cases, and otherwise those that either section lacks close enough points around.
+- Every other offset of that design is measured, and none is both. So no volume comes from a hole within a section.
 - `running_unsurveyed` starts at 0, and is the area of the patches reported so far, rounded up.
 
 **Volumes**
-- A layer's volume to add starts at 0, and each stretch adds the average of that layer's areas to add in the two sections, over the measured offsets, times the distance between them. The volume to remove grows in the same way by the areas to remove. Neither ever falls.
+- A layer's volume to add starts at 0, and each part adds the average of that layer's areas to add in the two sections, against that reach's design and over the measured offsets, times the part's length. The volume to remove grows in the same way by the areas to remove. Neither ever falls.
 - A layer's running volume is within half a cubic meter of that unrounded sum, and grows by exactly what's reported for the stretch.
 - Each total is the sum of its layers. The layers cover every height, without overlapping.
 
+**Summaries**
+- For each layer, the reaches' whole cubic meters add up exactly to its running volume, to add and to remove alike, and none is negative. A part changes only its own reach's figures.
+- A reach's `unsurveyed` is the area of the patches reported in it, plus all of it that's beyond the last section, rounded up.
+- `SUBTOTAL` is the sum of its `VOLUME` lines, and `SITE` of the `SUBTOTAL` lines.
+
 **Areas**
+- A section's `AREA` lines are measured against the last reach that holds its chainage. If none does, they're zero, and it has no crossings.
 - A section is cut into strips that have each measured offset once, and no others. At its edges, a strip has the heights of the ground and the design that were sent, rounded down to a nanometer. A layer's areas, for a volume or for an `AREA` line, add up those of the strips.
 - In a strip, a layer's area to add is the part of it that's above the ground and below the design, and its area to remove is the part that's the other way around. That holds where the two cross, so neither cancels the other. Each is right to within a nanometer times the strip's width, plus half a nanometer times what the two lines rise or fall in it.
 - Nothing at all is removed in a strip whose ground stays under the design, or added in one whose ground stays over it.
 
 **Commands**
-- Each part of the plan is accepted once, and stays as it was sent. After all three, a section is accepted exactly when it's further along than the last.
-- A refused line leaves the plan and the survey as they were.
+- `DESIGN`, `LAYERS` and `GAP` are accepted once each, and stay as they were sent. So does a reach, which is accepted exactly when there's no `DESIGN` or section yet, it begins at or after the others' ends, its name is new, and it's within the limits on reaches and points.
+- Once the plan is complete, a summary is always given, and a section is accepted exactly when it's further along than the last.
+- A refused line or a summary leaves the plan and the survey as they were.
 
 ## What's only tested
 - Parsing a line, writing the figures into a reply, and the constants that turn exact areas and volumes into square and cubic meters.
 - The crossings.
+- That splitting a reach in two changes no `LAYER` or `TOTAL` line, and that a `VOLUME` figure is the difference of the two rounded sums. Only what each single part adds is proved.
+- Sending all the pieces of a reply that spans reaches. That no command runs before the last piece is checked on every call.
 - The limit in NOTES.md on a whole section's rounding error. Its two parts, a strip's heights and a strip's area, are proved separately.
 - Connections, timeouts, memory and shutdown, handing a session to a helper thread and back, that clients don't affect each other, and the largest inputs.
 
-Random surveys compare every line of every reply with an independent model, in src/model.tests. They have refused lines mixed in, on sites from millimeters wide to nearly the protocol's limits, and some run three at a time through the whole server. Each has eight sections of up to 60 points, so longer and denser surveys have hand-picked cases alone.
+Random surveys compare every line of every reply with an independent model, in src/model.tests. They have a `DESIGN` or up to 12 reaches, with summaries and refused lines mixed in, on sites from millimeters wide to nearly the protocol's limits, and some run three at a time through the whole server. Each has eight sections of up to 60 points, so longer and denser surveys have hand-picked cases alone.
 
-`slow/late_reader.py` takes seven minutes, so `stet test --scripts` doesn't run it.
+`slow/late_reader.py` takes seven minutes and `slow/longest_stretch.py` takes one, so `stet test --scripts` doesn't run them.
 
 Overflow and indexes are checked at run time, and a failure would end only its own connection.

@@ -183,3 +183,23 @@ test "the survey in README.md gets the replies that it shows" with scenarios {
     expect send_last("a", "END\n") == "OK\n"
   })
 }
+
+test "so do its reaches, and a reply that spans them is whole before the next" with scenarios {
+  with_server(() => {
+    _ = send("a", "LAYERS sand 0 topping\nGAP 50\nREACH bank 0 30 0,2 10,2\n")
+    _ = send("a", "REACH quay 30 100 0,4 20,4\nSECTION 10 0,-2 20,-2\n")
+    expect send_last("a", "SECTION 50 0,-4 20,-4\nSUMMARY\nEND\n").lines()[4..] == [
+      "TOTAL add=3800 remove=0 running_add=3800 running_remove=0 running_unsurveyed=100",
+      "OK",
+      "VOLUME bank sand add=600 remove=0",
+      "VOLUME bank topping add=400 remove=0",
+      "SUBTOTAL bank add=1000 remove=0 unsurveyed=100",
+      "VOLUME quay sand add=1200 remove=0",
+      "VOLUME quay topping add=1600 remove=0",
+      "SUBTOTAL quay add=2800 remove=0 unsurveyed=1000",
+      "SITE add=3800 remove=0 unsurveyed=1100",
+      "OK",
+      "OK",
+    ]
+  })
+}
