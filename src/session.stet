@@ -44,6 +44,18 @@ spec fn Session.settings(self) -> Draft {
 
 // The survey that the next section goes into. It has no sections if this will be the first.
 fn Session.survey(self) -> Survey? {
+  claim match @stage {
+    :planning(draft) => if result is some(fresh) {
+      fresh.last is none
+        and draft.design == fresh.plan.design
+        and draft.layers == fresh.plan.layers
+        and draft.gap_limit == fresh.plan.gap_limit
+    } else {
+      draft.design is none or draft.layers is none or draft.gap_limit is none
+    }
+    :surveying(survey) => identical(result, survey)
+  }
+
   match @stage {
     :planning(draft) => Survey(try draft.plan())
     :surveying(survey) => survey

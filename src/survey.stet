@@ -39,6 +39,8 @@ pub type Survey {
 
 pub fn Survey.new(take plan: Plan) -> Survey {
   claim identical(result.plan, plan) and result.last is none
+  claim every area in result.unsurveyed { area == 0 }
+  claim every ledger in result.ledgers { ledger.tally.add == 0 and ledger.tally.remove == 0 }
 
   reach_count = plan.design.reaches.size
   before = plan.layers.all.map(_ => Tally())
