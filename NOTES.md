@@ -1,24 +1,30 @@
 # Notes
 
 ## Open questions about the spec
-- **Which refusal does a `REACH` get if it has several faults?** We give the line's own faults first,
-  from left to right, as for other commands, and `from` not being less than `to` is one of those.
-  Then come `already_set`, `reach_order`, `same_name`, `too_many_reaches` and `too_many_points`.
+- **Which way is an `order` rounded on a `VOLUME` or `SUBTOTAL` line?** The ticket allows either, but
+  rule 4 needs them to add up. So we round up the running sum of the `VOLUME` lines, in the reply's
+  order, and give each line what that grows by. One layer's orders, added up by hand over the
+  reaches, may then be over or under by nearly a cubic meter for each reach. No reply has that sum.
 
 ## Rules that must always hold
 1. Material to remove never cancels material to add, within a section or between sections.
 2. No volume is claimed across a gap wider than the agreed limit, however short its parts are.
 3. Every part of every reach, up to my last section, is either measured or reported to me as
    unsurveyed, and never both. With `DESIGN`, the one reach begins at my first section.
-4. The layers' whole cubic meters add up exactly to each total that I'm given.
+4. The layers' whole cubic meters add up exactly to each total that I'm given. That includes orders:
+   a reach's `VOLUME` lines add up to its `SUBTOTAL`, and the `SUBTOTAL` lines to `SITE`.
 5. A layer's volume in a part of a stretch is the average of its areas in the two neighboring
    sections, against that reach's design, times the part's length. Rounding doesn't build up,
    however many sections and reaches I send.
-6. A line that's refused changes nothing in my survey, and nor does `SUMMARY` or anyone else's survey.
+6. A line that's refused changes nothing in my survey, and nor does `SUMMARY`, `ORDER` or anyone
+   else's survey.
 7. Once I'm let in, I get all of my replies if I keep to README.md's limits, unless the server stops.
 8. For each layer, the reaches' whole cubic meters add up exactly to its running volume, to add and
    to remove alike, and none is negative.
 9. Splitting a reach into two with the same profile changes no `LAYER` or `TOTAL` line.
+10. Every `order` is less than a cubic meter from its line's `add` with my percentage on top, and the
+    site's is never under it.
+11. Apart from its orders, all of `ORDER`'s figures are the summary's.
 
 ## Other rules
 - The gap limit also applies inside a section. Two neighboring points that are further apart than the
@@ -48,6 +54,7 @@
 - A crossing is given to the nearest millimeter, and a half goes to the greater offset.
 - A stretch's volume is the growth of the rounded running volume, so two equal stretches may differ
   by a cubic meter in each layer. So may two equal reaches.
+- Two lines with the same `add` may differ by a cubic meter in their `order`.
 - Unsurveyed square meters are rounded up, so 0 means that nothing was missed. A summary rounds each
   reach's, so `SITE` may show a little more than `running_unsurveyed` even when the survey is over.
 - Ground that only touches the design doesn't cross it. Ground that runs along the design and then
@@ -55,6 +62,10 @@
 - A vertical step makes a crossing only if the ground is on different sides before and after it.
 - A name is a letter and then up to 31 letters, digits, `_` or `-`. No two layers have the same one,
   and no two reaches, but a reach may have a layer's.
+- A `REACH` with several faults is refused for the line's own first, from left to right, and `from`
+  not being less than `to` is one of those. Then come `already_set`, `reach_order`, `same_name`,
+  `too_many_reaches` and `too_many_points`.
 - Commands are in capitals, and blank lines get no reply. A byte-order mark makes a command unknown.
-- A number may have a `+` or an exponent, as in `1.5e3`.
+- A number may have a `+` or an exponent, as in `1.5e3`. One beyond about ±9.2e15 can't be read, so
+  it gets `bad_number` and not `out_of_range`. Both go for a percentage too.
 - A height between layers can't be exactly ±1,000 m, since that would leave a layer empty.
