@@ -77,6 +77,10 @@ pub fn Summary.new(take names: List<Name>, take reaches: List<Subtotal>) -> Summ
   Summary { names, reaches, site, unsurveyed }
 }
 
+// The whole cubic meters to order, for each line of a summary.
+pub data Order { reaches: List<ReachOrder>, site: Int }
+pub data ReachOrder { layers: List<Int>, total: Int }
+
 pub fn Summary.lines(self) -> Text {
   var text = ""
   for each in @reaches {
