@@ -1,6 +1,7 @@
 // Parses a line into a command, and checks everything about it that doesn't depend on the session.
 import ./design { Reach }
 import ./layers { Layers, Name }
+import ./order { Allowance, Percent }
 import ./profile { Chainage, GapLimit, Height, Meters, Offset, Point, Profile }
 import ./refusal { Refusal }
 
@@ -11,6 +12,7 @@ pub type Command =
   | gap(GapLimit)
   | section(Chainage, Profile)
   | summary
+  | order(Allowance)
   | end
 
 pub fn parse(line: Str) -> Command {
@@ -30,6 +32,10 @@ pub fn parse(line: Str) -> Command {
       :section(parse_chainage(chainage), parse_profile(arguments[1..]))
     }
     "SUMMARY" => if arguments.is_empty() { :summary } else { fail Refusal.bad_arguments }
+    "ORDER" => {
+      [percent] = arguments else fail Refusal.bad_arguments
+      :order(parse_allowance(percent))
+    }
     "END" => if arguments.is_empty() { :end } else { fail Refusal.bad_arguments }
     else => fail Refusal.unknown_command
   }
@@ -76,3 +82,8 @@ fn parse_height(word: Str) -> Height {
 }
 
 fn parse_meters(word: Str) -> Meters { Meters.read(word) else fail Refusal.bad_number }
+
+fn parse_allowance(word: Str) -> Allowance {
+  percent = Percent.read(word) else fail Refusal.bad_number
+  Allowance.of(percent) else fail Refusal.out_of_range
+}

@@ -79,3 +79,10 @@ expect parse("SECTION 10000000.001 0,0 1,0") fails :out_of_range
 expect parse("SECTION") fails :bad_arguments
 expect parse("SECTION 25") fails :no_width
 expect parse("SECTION 0,0 1,0 2,0") fails :bad_number
+
+expect parse(each("ORDER 12.5", "ORDER +12.5000", "ORDER 1.25e1")) == :order(12.5)
+expect parse("ORDER ten 200") fails :bad_arguments
+expect parse("ORDER 100.0001") fails :bad_number
+expect parse("ORDER 1e16") fails :bad_number
+expect parse("ORDER 1e15") fails :out_of_range
+expect parse("ORDER -0.001") fails :out_of_range

@@ -32,7 +32,7 @@ test "each connection sets its own design, once" with scenarios {
 test "an unknown command or an overlong line closes the connection" with scenarios {
   with_server(() => {
     expect send_last("a", "HELLO\nDESIGN 0,4 10,4\n")
-      == "ERR unknown_command the commands are DESIGN, REACH, LAYERS, GAP, SECTION, SUMMARY and END\n"
+      == "ERR unknown_command the commands are DESIGN, REACH, LAYERS, GAP, SECTION, SUMMARY, ORDER and END\n"
     expect send_last("b", "DESIGN" + " 0,0".repeat(140_000))
       == "ERR line_too_long a line has at most 524288 bytes\n"
   })
@@ -201,5 +201,24 @@ test "so do its reaches, and a reply that spans them is whole before the next" w
       "OK",
       "OK",
     ]
+  })
+}
+
+test "a refused order says why, and leaves the connection open" with scenarios {
+  with_server(() => {
+    expect send("a", "ORDER 10\n")
+      == "ERR no_plan send DESIGN or REACH, LAYERS and GAP before SECTION, SUMMARY or ORDER\n"
+    expect send("a", "ORDER 101\n").starts_with("ERR out_of_range ")
+    _ = send("a", "LAYERS sand 0 topping\nGAP 50\n")
+    _ = send("a", "REACH bank 0 30 0,2 10,2\nREACH quay 30 100 0,4 20,4\n")
+    expect send("a", "ORDER\n").starts_with("ERR bad_arguments ")
+    expect send("a", "ORDER 10 20\n").starts_with("ERR bad_arguments ")
+    expect send("a", "ORDER 10%\n")
+      == "ERR bad_number a number has at most three decimal places, and no unit or % sign\n"
+    expect send("a", "ORDER 1.0005\n").starts_with("ERR bad_number ")
+    expect send("a", "ORDER -1\n").starts_with("ERR out_of_range ")
+    expect send("a", "ORDER 100.001\n").starts_with("ERR out_of_range ")
+    expect send("a", "SUMMARY 10\n").starts_with("ERR bad_arguments ")
+    expect send("a", "ORDER 10\n").ends_with(" order=0\nOK\n")
   })
 }

@@ -81,18 +81,25 @@ pub fn Summary.new(take names: List<Name>, take reaches: List<Subtotal>) -> Summ
 pub data Order { reaches: List<ReachOrder>, site: Int }
 pub data ReachOrder { layers: List<Int>, total: Int }
 
-pub fn Summary.lines(self) -> Text {
+// With an order, each line ends with its own figure from that.
+pub fn Summary.lines(self, order: Order? = none) -> Text {
   var text = ""
-  for each in @reaches {
+  for at, each in @reaches {
+    ordered = order.map(whole => whole.reaches[at])
     for i, name in @names {
-      text.add("VOLUME {each.reach} {name} {volumes_text(each.volumes.layers[i])}\n")
+      text.add("VOLUME {each.reach} {name} {volumes_text(each.volumes.layers[i])}")
+      text.add("{order_text(ordered.map(reach => reach.layers[i]))}\n")
     }
 
     text.add("SUBTOTAL {each.reach} {volumes_text(each.volumes.total)}")
-    text.add(" unsurveyed={each.unsurveyed}\n")
+    text.add(" unsurveyed={each.unsurveyed}{order_text(ordered?.total)}\n")
   }
 
-  text + "SITE {volumes_text(@site)} unsurveyed={@unsurveyed}\nOK\n"
+  text + "SITE {volumes_text(@site)} unsurveyed={@unsurveyed}{order_text(order?.site)}\nOK\n"
+}
+
+fn order_text(order: Int?) -> Text {
+  if order is some(figure) { " order={figure}" } else { "" }
 }
 
 fn meters_text(length: Meters) -> Text { length.text().without_trailing_zeros() }

@@ -2,6 +2,7 @@
 import ./command { Command }
 import ./design { Design, Reach }
 import ./layers { Layers }
+import ./order
 import ./profile { Chainage, GapLimit, Profile }
 import ./refusal { Refusal }
 import ./section { Plan }
@@ -92,7 +93,7 @@ pub fn Session.run(edit self, take command: Command) -> Text {
       and (fails or @settings() == Draft { ..before, gap_limit })
     :reach(_) => true
     :section(_, _) => @settings() == before
-    :summary => identical(self, old self)
+    :summary | :order(_) => identical(self, old self)
     :end => succeeds and identical(self, old self)
   }
 
@@ -139,7 +140,9 @@ pub fn Session.run(edit self, take command: Command) -> Text {
     if @survey() is some(survey) { succeeds and result == survey.summary().lines() } else { fails }
   }
 
-  claim if succeeds and old command is not :section(_, _) | :summary { result == "OK\n" }
+  claim if succeeds and old command is not :section(_, _) | :summary | :order(_) {
+    result == "OK\n"
+  }
 
   match take command {
     :design(profile) => @edit_plan(draft => set_once(edit draft.design, Design.uniform(profile)))
@@ -154,6 +157,10 @@ pub fn Session.run(edit self, take command: Command) -> Text {
       return reply
     }
     :summary => return (@survey() else fail Refusal.no_plan).summary().lines()
+    :order(percent) => {
+      summary = (@survey() else fail Refusal.no_plan).summary()
+      return summary.lines(order.for_summary(summary, percent))
+    }
     :end => {}
   }
 
