@@ -402,6 +402,43 @@ fn Model.check_summary(self, reply: Str, sums: Sums) {
     == "{expected}SITE add={site_add} remove={site_remove} unsurveyed={site_unsurveyed}\nOK\n"
 }
 
+// `percent` is in thousandths, and `summary` is a reply that has been checked.
+fn check_fill_order(reply: Str, summary: Str, percent: Int) {
+  rows = reply.lines()
+  expect rows.size == summary.lines().size and reply.ends_with("\nOK\n")
+
+  var layers = 0, reaches = 0
+  for i, row in rows[..rows.size - 1] {
+    order = field(row, "order")
+    expect row == "{summary.lines()[i]} order={order}"
+    excess = i128(order - field(row, "add")) * 100_000 - i128(field(row, "add")) * percent
+    expect excess.abs() < 100_000
+    if row.starts_with("VOLUME ") {
+      layers += order
+    } else if row.starts_with("SUBTOTAL ") {
+      expect order == layers
+      layers = 0
+      reaches += order
+    } else {
+      expect order == reaches and excess >= 0
+    }
+  }
+}
+
+// Asks for an order and then a summary, which would show if the order had changed anything.
+fn Model.check_site(self, edit rng: random.Rng, sums: Sums, send: fn(Str) -> Text) {
+  percent = if rng.below(4) == 0 {
+    [0, 1, 50_000, 100_000][rng.below(4)]
+  } else {
+    rng.below(100_000)
+  }
+
+  reply = send("ORDER {short(F64(percent))}")
+  summary = send("SUMMARY")
+  @check_summary(summary, sums)
+  check_fill_order(reply, summary, percent)
+}
+
 // Most reaches meet the one before. They lie among the sections, and may begin before the first.
 fn random_reaches(edit rng: random.Rng, site: Site, layer_count: Size) -> List<Reach> {
   zeros = List.filled(layer_count, 0.0)
@@ -482,6 +519,9 @@ fn send_bad_line(edit rng: random.Rng, site: Site, chainage: F64, send: fn(Str) 
     ("REACH late 0", "bad_arguments"),
     ("REACH late 10000000 10000000 {points}", "reach_order"),
     ("SUMMARY all", "bad_arguments"),
+    ("ORDER 10 20", "bad_arguments"),
+    ("ORDER 10%", "bad_number"),
+    ("ORDER 100.001", "out_of_range"),
     ("END now", "bad_arguments"),
   ]
   (line, code) = lines[rng.below(lines.size)]
@@ -499,8 +539,9 @@ fn Model.send_plan(self, edit rng: random.Rng, send: fn(Str) -> Text) {
     if sent.size < 3 {
       check_refusal("SECTION 0 {points_text(@reaches[0].design)}", "no_plan", send)
       check_refusal("SUMMARY", "no_plan", send)
+      check_refusal("ORDER 10", "no_plan", send)
     } else {
-      Model { ..self, reaches: @reaches[..next_reach] }.check_summary(send("SUMMARY"), Sums())
+      Model { ..self, reaches: @reaches[..next_reach] }.check_site(edit rng, Sums(), send)
     }
 
     if i == 0 and not @is_uniform() {
@@ -553,7 +594,7 @@ pub fn check_random_survey(seed: u64, site: Site, send: fn(Str) -> Text) {
 
   var previous = Section {}, sums = Sums()
   for _ in 0..8 {
-    if rng.below(2) == 0 { model.check_summary(send("SUMMARY"), sums) }
+    if rng.below(2) == 0 { model.check_site(edit rng, sums, send) }
     section = model.random_section(edit rng, max(previous.chainage, site.start))
     patches = model.add_stretch(previous, section)
     previous = section
@@ -567,7 +608,7 @@ pub fn check_random_survey(seed: u64, site: Site, send: fn(Str) -> Text) {
     for _ in 0..rng.below(3) { send_refused_line(edit rng, site, section.chainage, send) }
   }
 
-  model.check_summary(send("SUMMARY"), sums)
+  model.check_site(edit rng, sums, send)
 }
 
 // Returns the lines of a random survey, and of the same one with a reach split in two. The split is

@@ -90,6 +90,28 @@ def check_most_patches():
     assert others.count("OK\n") == len(lines)
 
 
+def check_largest_order():
+    """The most reaches and layers fill nearly the largest site, and all 6,601 orders add up."""
+    ends = [99_999 * i - 10_000_000 for i in range(201)]
+    lines = [f"REACH r{i} {ends[i]} {ends[i + 1]} -99999,1000 100000,1000" for i in range(200)]
+    lines += [f"LAYERS {MOST_LAYERS}", "GAP 20000000"]
+    lines += [f"SECTION {end} -100000,-1000 100000,-1000" for end in (ends[0], ends[-1])]
+    replies = "\n".join(converse(lines + ["SUMMARY", "ORDER 99.999", "END"]))
+    summary, reply = (each.splitlines() for each in replies.split("\nOK\n")[-3:-1])
+    assert len(summary) == len(reply) == 200 * 33 + 1
+    assert summary[-1] == f"SITE add={200 * 99_999 * 199_999 * 2_000} remove=0 unsurveyed=0"
+
+    sums = {"VOLUME": 0, "SUBTOTAL": 0, "SITE": 0}
+    for plain, line in zip(summary, reply):
+        rest, order = line.split(" order=")
+        assert rest == plain
+        kind, add = plain.split()[0], int(plain.split(" add=")[1].split()[0])
+        excess = int(order) * 100_000 - add * 199_999
+        assert abs(excess) < 100_000 and (excess >= 0 or kind != "SITE")
+        sums[kind] += int(order)
+        assert sums[kind] == sums["VOLUME"]
+
+
 def check_upload_before_reading():
     """About 12 MB goes up, and the replies are far more than the sockets can hold meanwhile."""
     ground = " ".join(f"{offset},-2.000" for offset in range(0, 101, 5))
@@ -218,6 +240,7 @@ def check_shutdown_within_a_reply(server):
 
 with running_server("4G") as server:
     check_largest_sections()
+    check_largest_order()
     check_upload_before_reading()
     check_many_clients()
     check_unfinished_line()
