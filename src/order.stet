@@ -10,8 +10,26 @@ const hundred_percent = 100_000  // in a Percent's units
 // Orders that were each rounded by themselves wouldn't add up to their totals. So the running sum
 // of the summary's lines is rounded up, and each line gets what that grows by.
 pub fn for_summary(summary: Summary, percent: Allowance) -> Order {
+  // Each order is near its own line's figure, and the site's is never short.
+  claim result.reaches.size == summary.reaches.size
+  claim every at, each in summary.reaches {
+    is_order_for(result.reaches[at], each.volumes, percent)
+  }
+
+  claim 0 <= excess(result.site, summary.site.add, percent) < cubic_meter
+
+  // Whoever buys by the layer or by the reach gets just what's needed for the site.
+  claim every reach in result.reaches { reach.total == reach.layers.sum() }
+  claim result.site == result.reaches.sum(reach => reach.total)
+
   var reaches = List<ReachOrder>(), earlier = 0
-  for each in summary.reaches {
+  for at, each in summary.reaches {
+    invariant reaches.size == at
+    invariant earlier == summary.reaches[..at].sum(done => done.volumes.total.add)
+    invariant reaches.sum(reach => reach.total) == least_order(earlier, percent)
+    invariant every reach in reaches { reach.total == reach.layers.sum() }
+    invariant every i, reach in reaches { is_order_for(reach, summary.reaches[i].volumes, percent) }
+
     reaches.push(for_reach(each.volumes, earlier, percent))
     earlier += each.volumes.total.add
   }
@@ -21,8 +39,16 @@ pub fn for_summary(summary: Summary, percent: Allowance) -> Order {
 
 // `earlier` is the volume to add in the reaches before this one.
 fn for_reach(volumes: Breakdown, earlier: Int, percent: Allowance) -> ReachOrder {
+  claim is_order_for(result, volumes, percent) and result.total == result.layers.sum()
+  claim result.total
+    == least_order(earlier + volumes.total.add, percent) - least_order(earlier, percent)
+
   var layers = List<Int>(), so_far = earlier
-  for layer in volumes.layers {
+  for at, layer in volumes.layers {
+    invariant layers.size == at and so_far == earlier + volumes.layers[..at].sum(done => done.add)
+    invariant layers.sum() == least_order(so_far, percent) - least_order(earlier, percent)
+    invariant every i, order in layers { is_near(order, volumes.layers[i].add, percent) }
+
     layers.push(rounded_up(so_far + layer.add, percent) - rounded_up(so_far, percent))
     so_far += layer.add
   }
@@ -32,6 +58,37 @@ fn for_reach(volumes: Breakdown, earlier: Int, percent: Allowance) -> ReachOrder
 
 // The volume with the percentage on top, in whole cubic meters.
 fn rounded_up(add: Int, percent: Allowance) -> Int {
+  claim result == least_order(add, percent)
+
   exact = i128(add) * (hundred_percent + percent.units)
-  Int((exact + hundred_percent - 1) / hundred_percent)
+  Int((exact + hundred_percent - 1).floor_div(hundred_percent))
+}
+
+spec fn least_order(add: Int, percent: Percent) -> Int {
+  claim 0 <= excess(result, add, percent) < cubic_meter
+
+  add + (add * percent.units).ceil_div(cubic_meter)
+}
+
+spec fn is_order_for(order: ReachOrder, volumes: Breakdown, percent: Percent) -> Bool {
+  order.layers.size == volumes.layers.size
+    and (every i, layer in volumes.layers { is_near(order.layers[i], layer.add, percent) })
+    and is_near(order.total, volumes.total.add, percent)
+}
+
+spec fn is_near(order: Int, add: Int, percent: Percent) -> Bool {
+  excess(order, add, percent).abs() < cubic_meter
+}
+
+const cubic_meter = 100 * 1_000  // in the units of `excess`
+
+// How far an order is over `add` with the percentage on top.
+spec fn excess(order: Int, add: Int, percent: Percent) -> Int {
+  (order - add) * cubic_meter - add * percent.units
+}
+
+// Whichever way an order is rounded, it covers the volume in place, and buys no fill for nothing.
+pub proof fn rounding_does_no_harm(order: Int, add: Int, percent: Allowance) {
+  require add >= 0 and is_near(order, add, percent)
+  claim add <= order <= 2 * add
 }

@@ -140,6 +140,16 @@ pub fn Session.run(edit self, take command: Command) -> Text {
     if @survey() is some(survey) { succeeds and result == survey.summary().lines() } else { fails }
   }
 
+  // So is an order, which is that summary with its orders at the percentage that was sent.
+  claim if old command is :order(percent) {
+    if @survey() is some(survey) {
+      summary = survey.summary()
+      succeeds and result == summary.lines(order.for_summary(summary, percent))
+    } else {
+      fails
+    }
+  }
+
   claim if succeeds and old command is not :section(_, _) | :summary | :order(_) {
     result == "OK\n"
   }
