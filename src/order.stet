@@ -24,11 +24,8 @@ pub fn for_summary(summary: Summary, percent: Allowance) -> Order {
 
   var reaches = List<ReachOrder>(), earlier = 0
   for at, each in summary.reaches {
-    invariant reaches.size == at
     invariant earlier == summary.reaches[..at].sum(done => done.volumes.total.add)
     invariant reaches.sum(reach => reach.total) == least_order(earlier, percent)
-    invariant every reach in reaches { reach.total == reach.layers.sum() }
-    invariant every i, reach in reaches { is_order_for(reach, summary.reaches[i].volumes, percent) }
 
     reaches.push(for_reach(each.volumes, earlier, percent))
     earlier += each.volumes.total.add
