@@ -66,8 +66,13 @@ The last line's reply is:
     SITE add=3800 remove=0 unsurveyed=1100
     OK
 
+To allow for fill that settles or washes away, send `ORDER 10`. It gives the same lines, each with 10% more than its `add` to order, and ends:
+
+    SITE add=3800 remove=0 unsurveyed=1100 order=4180
+    OK
+
 ## The protocol
-A command is one line of words, ended by LF or CR LF. Numbers are in meters, with up to three decimal places. A *chainage* is a distance along the shore, and an *offset* is a distance across it. Before the first section, send the plan, in any order: `LAYERS` and `GAP` once each, and either one `DESIGN` or one or more `REACH` lines.
+A command is one line of words, ended by LF or CR LF. Numbers have up to three decimal places, and all but `ORDER`'s are in meters. A *chainage* is a distance along the shore, and an *offset* is a distance across it. Before the first section, send the plan, in any order: `LAYERS` and `GAP` once each, and either one `DESIGN` or one or more `REACH` lines.
 
 | Command | Meaning |
 |-|-|
@@ -77,6 +82,7 @@ A command is one line of words, ended by LF or CR LF. Numbers are in meters, wit
 | `GAP limit` | The widest gap to measure across, between two sections or two points of a section. |
 | `SECTION chainage offset,height …` | The measured ground, written like the design. Chainages must increase. |
 | `SUMMARY` | The figures so far, by reach. It changes nothing, and may be sent whenever a section could be. |
+| `ORDER percent` | The summary, with how much fill to order. The percentage is from 0 to 100, has no `%` sign, and isn't remembered. |
 | `END` | Closes the connection. |
 
 Every reply ends with `OK`, or is the one line `ERR code advice`. A refused line changes nothing, and you may carry on, except after `unknown_command`, `line_too_long`, `unfinished_line`, `timed_out`, `busy` or `shutting_down`, which close the connection. A shutdown may also cut a section's reply short between two reaches, and then its `ERR` comes in place of the rest. Before its `OK`, a section's reply has these lines:
@@ -101,6 +107,8 @@ A summary has these lines before its `OK`. With `DESIGN`, it has one reach named
 | `SUBTOTAL` | The sums of a reach's `VOLUME` lines, and its square meters that aren't yet measured, including those beyond the last section. |
 | `SITE` | The sums of the `SUBTOTAL` lines. |
 
+`ORDER` ends each of those lines with `order`, which is its `add` with the percentage on top, in whole cubic meters. The site's is rounded up. The others are rounded up or down, so that they add up exactly to their `SUBTOTAL` and to `SITE`.
+
 A profile may have 20,000 points, a line 512 KiB, and a plan 32 layers and 200 reaches, with 20,000 points among them. Heights may be within ±1,000 m, offsets ±100 km and chainages ±10,000 km. You may send 16 MiB ahead of the replies that you've read. A connection may be silent for an hour, and a line may take a minute to arrive. If replies wait unread for an hour, the connection may be reset with no `ERR`, even while you're sending. Both sections are measured again for each reach between them, so the largest two take about a minute over 200 reaches.
 
 ## What's proved
@@ -123,6 +131,11 @@ The proofs begin with a command that has been parsed, and end with the figures f
 - A reach's `unsurveyed` is the area of the patches reported in it, plus all of it that's beyond the last section, rounded up.
 - `SUBTOTAL` is the sum of its `VOLUME` lines, and `SITE` of the `SUBTOTAL` lines.
 
+**Orders**
+- Every `order` is less than a cubic meter from its line's `add` with the percentage on top, and the site's is never under that. So an order is at least its `add` and at most twice that, and is 0 if there's nothing to add.
+- A reach's order is the sum of its layers' orders, and the site's is the sum of the reaches'.
+- `ORDER`'s reply is written from the same summary as `SUMMARY`'s. That the other figures then read the same, and that each order goes on its own line, is only tested.
+
 **Areas**
 - A section's `AREA` lines are measured against the last reach that holds its chainage. If none does, they're zero, and it has no crossings.
 - A section is cut into strips that have each measured offset once, and no others. At its edges, a strip has the heights of the ground and the design that were sent, rounded down to a nanometer. A layer's areas, for a volume or for an `AREA` line, add up those of the strips.
@@ -131,8 +144,8 @@ The proofs begin with a command that has been parsed, and end with the figures f
 
 **Commands**
 - `DESIGN`, `LAYERS` and `GAP` are accepted once each, and stay as they were sent. So does a reach, which is accepted exactly when there's no `DESIGN` or section yet, it begins at or after the others' ends, its name is new, and it's within the limits on reaches and points.
-- Once the plan is complete, a summary is always given, and a section is accepted exactly when it's further along than the last.
-- A refused line or a summary leaves the plan and the survey as they were.
+- Once the plan is complete, a summary or an order is always given, and a section is accepted exactly when it's further along than the last.
+- A refused line, a summary or an order leaves the plan and the survey as they were.
 
 ## What's only tested
 - Parsing a line, writing the figures into a reply, and the constants that turn exact areas and volumes into square and cubic meters.
@@ -142,7 +155,7 @@ The proofs begin with a command that has been parsed, and end with the figures f
 - The limit in NOTES.md on a whole section's rounding error. Its two parts, a strip's heights and a strip's area, are proved separately.
 - Connections, timeouts, memory and shutdown, handing a session to a helper thread and back, that clients don't affect each other, and the largest inputs.
 
-Random surveys compare every line of every reply with an independent model, in src/model.tests. They have a `DESIGN` or up to 12 reaches, with summaries and refused lines mixed in, on sites from millimeters wide to nearly the protocol's limits, and some run three at a time through the whole server. Each has eight sections of up to 60 points, so longer and denser surveys have hand-picked cases alone.
+Random surveys compare every line of every reply with an independent model, in src/model.tests. They have a `DESIGN` or up to 12 reaches, with summaries, orders and refused lines mixed in, on sites from millimeters wide to nearly the protocol's limits, and some run three at a time through the whole server. Each has eight sections of up to 60 points, so longer and denser surveys have hand-picked cases alone.
 
 `slow/late_reader.py` takes seven minutes and `slow/longest_stretch.py` takes one, so `stet test --scripts` doesn't run them.
 
