@@ -87,8 +87,8 @@ pub fn Summary.lines(self, order: Order? = none) -> Text {
   for at, each in @reaches {
     ordered = order.map(whole => whole.reaches[at])
     for i, name in @names {
-      text.add("VOLUME {each.reach} {name} {volumes_text(each.volumes.layers[i])}")
-      text.add("{order_text(ordered.map(reach => reach.layers[i]))}\n")
+      ending = order_text(ordered.map(reach => reach.layers[i]))
+      text.add("VOLUME {each.reach} {name} {volumes_text(each.volumes.layers[i])}{ending}\n")
     }
 
     text.add("SUBTOTAL {each.reach} {volumes_text(each.volumes.total)}")
