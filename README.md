@@ -112,18 +112,19 @@ A summary has these lines before its `OK`. With `DESIGN`, it has one reach named
 A profile may have 20,000 points, a line 512 KiB, and a plan 32 layers and 200 reaches, with 20,000 points among them. Heights may be within ±1,000 m, offsets ±100 km and chainages ±10,000 km. You may send 16 MiB ahead of the replies that you've read. A connection may be silent for an hour, and a line may take a minute to arrive. If replies wait unread for an hour, the connection may be reset with no `ERR`, even while you're sending. Both sections are measured again for each reach between them, so the largest two take about a minute over 200 reaches.
 
 ## What's proved
-The proofs begin with a command that has been parsed, and end with the figures for its reply. They cover the calls that return, and don't rule out a panic.
+The proofs begin once a line's words and numbers have been read and found valid. They end with the figures for its reply. They don't rule out an internal error, such as an overflow, which would end that one connection.
 
 **Gaps and holes**
-- A stretch's parts have all of every reach between its two sections, once each and in order, and nothing else. For the first section, they have all of every reach before it, or nothing with `DESIGN`. Each part is taken in turn, and the totals come after the last.
+- Each reach's part of a stretch is accounted for once, in order, before the totals are given. Shore outside the reaches never is. The first section accounts for all that the reaches have before it, or for nothing with `DESIGN`.
 - Before the first section, or between two that are further apart than the limit, no volume is claimed and the running volumes don't change.
-- In a part, exactly these offsets of its design are reported as unsurveyed: all of them in those two cases, and otherwise those that either section lacks close enough points around.
-- Every other offset of that design is measured, and none is both. So no volume comes from a hole within a section.
+- In those two cases, the design's whole width is reported as unsurveyed. Otherwise, an offset is unsurveyed exactly when either section stops short of it or has a *hole* there, which is two neighboring points further apart than the limit.
+- Every other offset of the design is measured, and none is both measured and unsurveyed. So no volume comes from a hole.
 - `running_unsurveyed` starts at 0, and is the area of the patches reported so far, rounded up.
 
 **Volumes**
-- A layer's volume to add starts at 0, and each part adds the average of that layer's areas to add in the two sections, against that reach's design and over the measured offsets, times the part's length. The volume to remove grows in the same way by the areas to remove. Neither ever falls.
-- A layer's running volume is within half a cubic meter of that unrounded sum, and grows by exactly what's reported for the stretch.
+- A layer's volume to add starts at 0. Each part adds its length times the average of the layer's areas to add in the two sections. Those areas are against that reach's design, over the measured offsets.
+- The volume to remove grows in the same way, by the areas to remove. Neither volume ever falls.
+- A layer's running volume is within half a cubic meter of the unrounded sum of its parts, and grows by exactly what's reported for the stretch.
 - Each total is the sum of its layers. The layers cover every height, without overlapping.
 
 **Summaries**
@@ -132,31 +133,32 @@ The proofs begin with a command that has been parsed, and end with the figures f
 - `SUBTOTAL` is the sum of its `VOLUME` lines, and `SITE` of the `SUBTOTAL` lines.
 
 **Orders**
-- Every `order` is less than a cubic meter from its line's `add` with the percentage on top, and the site's is never under that. So an order is at least its `add` and at most twice that, and is 0 if there's nothing to add.
+- Every `order` is less than a cubic meter from its line's `add` with the percentage on top, and the site's is never under that. So an order is at least its `add` and at most twice that. It has nothing in it for unsurveyed seabed, so the site's may be short of what the whole job needs.
 - A reach's order is the sum of its layers' orders, and the site's is the sum of the reaches'.
-- `ORDER`'s reply is written from the same summary as `SUMMARY`'s. That the other figures then read the same, and that each order goes on its own line, is only tested.
+- `ORDER` starts from the same figures as `SUMMARY`. Writing them out unchanged, with each order on the right line, is only tested.
 
 **Areas**
 - A section's `AREA` lines are measured against the last reach that holds its chainage. If none does, they're zero, and it has no crossings.
-- A section is cut into strips that have each measured offset once, and no others. At its edges, a strip has the heights of the ground and the design that were sent, rounded down to a nanometer. A layer's areas, for a volume or for an `AREA` line, add up those of the strips.
+- A section is measured in vertical *strips*, in which ground and design are both straight. The strips cover each measured offset once, and no others. Their heights are those of the profiles that were sent, rounded down to a nanometer. A layer's area, for a volume or for an `AREA` line, is the sum over the strips.
 - In a strip, a layer's area to add is the part of it that's above the ground and below the design, and its area to remove is the part that's the other way around. That holds where the two cross, so neither cancels the other. Each is right to within a nanometer times the strip's width, plus half a nanometer times what the two lines rise or fall in it.
 - Nothing at all is removed in a strip whose ground stays under the design, or added in one whose ground stays over it.
 
 **Commands**
-- `DESIGN`, `LAYERS` and `GAP` are accepted once each, and stay as they were sent. So does a reach, which is accepted exactly when there's no `DESIGN` or section yet, it begins at or after the others' ends, its name is new, and it's within the limits on reaches and points.
+- `DESIGN`, `LAYERS` and `GAP` are accepted once each, though `DESIGN` is refused after a `REACH`.
+- A reach is accepted exactly when there's no `DESIGN` or section yet, it begins at or after the others' ends, its name is new, and it's within the limits on reaches and points.
+- Whatever is accepted into the plan stays as it was sent.
 - Once the plan is complete, a summary or an order is always given, and a section is accepted exactly when it's further along than the last.
 - A refused line, a summary or an order leaves the plan and the survey as they were.
 
 ## What's only tested
-- Parsing a line, writing the figures into a reply, and the constants that turn exact areas and volumes into square and cubic meters.
+- Reading a line's words and numbers, including a percentage, and which `ERR` code a refused line gets.
+- Writing the figures into a reply, and the constants that turn exact areas and volumes into square and cubic meters.
 - The crossings.
 - That splitting a reach in two changes no `LAYER` or `TOTAL` line, and that a `VOLUME` figure is the difference of the two rounded sums. Only what each single part adds is proved.
-- Sending all the pieces of a reply that spans reaches. That no command runs before the last piece is checked on every call.
+- Sending the whole of a section's reply, which goes out one reach at a time. Each command checks, as it runs, that the reply before it is complete.
 - The limit in NOTES.md on a whole section's rounding error. Its two parts, a strip's heights and a strip's area, are proved separately.
 - Connections, timeouts, memory and shutdown, handing a session to a helper thread and back, that clients don't affect each other, and the largest inputs.
 
 Random surveys compare every line of every reply with an independent model, in src/model.tests. They have a `DESIGN` or up to 12 reaches, with summaries, orders and refused lines mixed in, on sites from millimeters wide to nearly the protocol's limits, and some run three at a time through the whole server. Each has eight sections of up to 60 points, so longer and denser surveys have hand-picked cases alone.
 
 `slow/late_reader.py` takes seven minutes and `slow/longest_stretch.py` takes one, so `stet test --scripts` doesn't run them.
-
-Overflow and indexes are checked at run time, and a failure would end only its own connection.
