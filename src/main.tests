@@ -222,3 +222,73 @@ test "a refused order says why, and leaves the connection open" with scenarios {
     expect send("a", "ORDER 10\n").ends_with(" order=0\nOK\n")
   })
 }
+
+fn survey_with(middle: Str) -> Text {
+  "DESIGN 0,0 10,0\nLAYERS sand\nGAP 50\nSECTION 0 0,-1 10,-1\n{middle}\nSECTION 50 0,-1 10,-1\n"
+}
+
+test "an order says that a section was refused, and keeps its figures" with scenarios {
+  with_server(() => {
+    replies = send("a", survey_with("SECTION 25 0,-10.0001 10,-10"))
+    expect replies.contains("\nOK\nERR bad_number ") and not replies.contains("REFUSED")
+    expect replies.ends_with(
+      "\nTOTAL add=500 remove=0 running_add=500 running_remove=0 running_unsurveyed=0\nOK\n"
+    )
+    expect send("a", "ORDER 10\n").lines() == [
+      "VOLUME design sand add=500 remove=0 order=550",
+      "SUBTOTAL design add=500 remove=0 unsurveyed=0 order=550",
+      "SITE add=500 remove=0 unsurveyed=0 order=550",
+      "REFUSED lines=1",
+      "OK",
+    ]
+
+    _ = send("b", survey_with("SECTION 25 0,-10 10,-10"))
+    expect send("b", "ORDER 10\n")
+      .ends_with("\nSITE add=2750 remove=0 unsurveyed=0 order=3025\nOK\n")
+  })
+}
+
+test "a summary says that a reach was refused, even if it was then corrected" with scenarios {
+  plan = "LAYERS sand\nGAP 50\nREACH a 0 10 0,0 10,0\nREACH b 9.999 50 0,0 10,0\n"
+  rest = "SECTION 0 0,-1 10,-1\nSECTION 50 0,-1 10,-1\nSUMMARY\n"
+  with_server(() => {
+    expect send("a", plan).starts_with("OK\nOK\nOK\nERR reach_order ")
+    expect send("a", rest).ends_with("\nSITE add=100 remove=0 unsurveyed=0\nREFUSED lines=1\nOK\n")
+    expect send("b", "{plan}REACH b 10 50 0,0 10,0\n{rest}")
+      .ends_with("\nSITE add=500 remove=0 unsurveyed=0\nREFUSED lines=1\nOK\n")
+  })
+}
+
+test "only a connection's own plan and sections are counted as refused" with scenarios {
+  lines: List<(Text, Text?)> = [
+    ("SUMMARY", "no_plan"),
+    ("SECTION 0 0,0 10,0", "no_plan"),
+    ("DESIGN 0,1 10,1", none),
+    ("DESIGN 0,2 10,2", "already_set"),
+    ("LAYERS sand", none),
+    ("GAP", "bad_arguments"),
+    ("GAP 50", none),
+    ("SECTION 0 0,0 10,0", none),
+    ("SECTION 0 0,0 10,0", "chainage_order"),
+    ("SECTION 10 0,0 10,0", none),
+    ("ORDER 10%", "bad_number"),
+    ("END now", "bad_arguments"),
+  ]
+  with_server(() => {
+    for (line, refusal) in lines {
+      reply = send("a", "{line}\n")
+      if refusal is some(code) {
+        expect reply.starts_with("ERR {code} ")
+      } else {
+        expect reply.ends_with("OK\n") and reply == send("b", "{line}\n")
+      }
+    }
+
+    site = "\nSITE add=100 remove=0 unsurveyed=0\n"
+    for _ in 0..2 {
+      expect send("a", "SUMMARY\n").ends_with("{site}REFUSED lines=4\nOK\n")
+    }
+
+    expect send("b", "SUMMARY\n").ends_with("{site}OK\n")
+  })
+}
