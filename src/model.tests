@@ -488,7 +488,7 @@ fn Model.plan_lines(self) -> List<Text> {
   ["DESIGN {points_text(@reaches[0].design)}", layers, "GAP {meters(@limit)}"]
 }
 
-// Sends a line that has to be refused. The model never hears of it.
+// Sends a line that has to be refused. The model's figures never hear of it.
 fn check_refusal(line: Str, code: Str, send: fn(Str) -> Text) {
   reply = send(line)
   expect reply.starts_with("ERR {code} ") and reply.lines().size == 1
@@ -587,8 +587,28 @@ fn Model.random_section(self, edit rng: random.Rng, after: F64) -> Section {
 
 fn Section.line(self) -> Text { "SECTION {meters(@chainage)} {points_text(@ground)}" }
 
+// Counts the refused lines of the plan and the sections, and checks that a summary or an order ends
+// by giving that count. Returns the reply without it.
+pub fn check_refused_count(edit refused: Int, line: Str, reply: Str) -> Text {
+  command = line.words().first() else ""
+  if reply.starts_with("ERR ") {
+    if command is "DESIGN" | "REACH" | "LAYERS" | "GAP" | "SECTION" { refused += 1 }
+  } else if command is "SUMMARY" | "ORDER" and refused > 0 {
+    ending = "\nREFUSED lines={refused}\nOK\n"
+    expect reply.ends_with(ending)
+    return "{reply[..reply.size - ending.size]}\nOK\n"
+  }
+
+  reply
+}
+
 // `send` gives the server a line, and returns its reply.
 pub fn check_random_survey(seed: u64, site: Site, send: fn(Str) -> Text) {
+  var refused = 0
+  check_figures(seed, site, line => check_refused_count(edit refused, line, send(line)))
+}
+
+fn check_figures(seed: u64, site: Site, send: fn(Str) -> Text) {
   var rng = random.new(seed), model = random_plan(edit rng, site)
   model.send_plan(edit rng, send)
 

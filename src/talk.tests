@@ -1,3 +1,4 @@
+import random
 import ./model
 
 fn whole_reply(edit session: Session, line: Str) -> Text {
@@ -53,4 +54,41 @@ test "splitting a reach in two changes no LAYER or TOTAL line" (seed: u64, site_
   (whole, split) = model.random_split(seed, site)
   expect split.size == whole.size + 1
   expect volume_lines(split) == volume_lines(whole)
+}
+
+// Each command's name with arguments that it takes, though not at every point in a survey.
+const commands: List<(Text, Text)> = [
+  ("DESIGN", "0,1 10,1"),
+  ("REACH", "a 0 10 0,1 10,1"),
+  ("REACH", "b 10 50 0,2 10,2"),
+  ("LAYERS", "sand"),
+  ("GAP", "50"),
+  ("SECTION", "0 0,0 10,0"),
+  ("SECTION", "20 0,-1 10,-1"),
+  ("SUMMARY", ""),
+  ("ORDER", "10"),
+  ("END", "now"),
+]
+
+// A command, often with another's arguments or none, and with any kind of space around its name.
+fn random_line(edit rng: random.Rng) -> Text {
+  (name, own) = commands[rng.below(commands.size)]
+  arguments = if rng.below(4) == 0 { commands[rng.below(commands.size)].1 } else { own }
+  spaces: List<Text> = [" ", "\t", "  "]
+  indent = if rng.below(4) == 0 { spaces[rng.below(3)] } else { "" }
+  if arguments.is_empty() {
+    indent + name
+  } else {
+    indent + name + spaces[rng.below(3)] + arguments
+  }
+}
+
+test "refused lines are counted, and change nothing else, in any order of lines" (seed: u64) {
+  var rng = random.new(seed), session = Session.new(), refused = 0
+  var spared = Session.new()  // This one is only sent the lines that are accepted.
+  for _ in 0..60 {
+    line = random_line(edit rng)
+    reply = model.check_refused_count(edit refused, line, whole_reply(edit session, line))
+    if not reply.starts_with("ERR ") { expect reply == whole_reply(edit spared, line) }
+  }
 }
