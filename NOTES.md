@@ -16,8 +16,8 @@
 5. A layer's volume in a part of a stretch is the average of its areas in the two neighboring
    sections, against that reach's design, times the part's length. Rounding doesn't build up,
    however many sections and reaches I send.
-6. A line that's refused changes nothing in my survey, and nor does `SUMMARY`, `ORDER` or anyone
-   else's survey.
+6. Apart from the count in rule 12, a line that's refused changes nothing in my survey. Nor does
+   `SUMMARY`, `ORDER` or anyone else's survey.
 7. Once I'm let in, I get all of my replies if I keep to README.md's limits, unless the server stops.
 8. For each layer, the reaches' whole cubic meters add up exactly to its running volume, to add and
    to remove alike, and none is negative.
@@ -25,6 +25,8 @@
 10. Every `order` is less than a cubic meter from its line's `add` with my percentage on top, and the
     site's is never under it.
 11. Apart from its orders, all of `ORDER`'s figures are the summary's.
+12. A summary or an order tells me exactly how many of my plan's and sections' lines have been
+    refused, if any have.
 
 ## Other rules
 - The gap limit also applies inside a section. Two neighboring points that are further apart than the

@@ -85,7 +85,7 @@ A command is one line of words, ended by LF or CR LF. Numbers have up to three d
 | `ORDER percent` | The summary, with how much fill to order. The percentage is from 0 to 100, has no `%` sign, and isn't remembered. |
 | `END` | Closes the connection. |
 
-Every reply ends with `OK`, or is the one line `ERR code advice`. A refused line changes nothing, and you may carry on, except after `unknown_command`, `line_too_long`, `unfinished_line`, `timed_out`, `busy` or `shutting_down`, which close the connection. A shutdown may also cut a section's reply short between two reaches, and then its `ERR` comes in place of the rest. Before its `OK`, a section's reply has these lines:
+Every reply ends with `OK`, or is the one line `ERR code advice`. A refused line changes nothing but the `REFUSED` count below, and you may carry on, except after `unknown_command`, `line_too_long`, `unfinished_line`, `timed_out`, `busy` or `shutting_down`, which close the connection. A shutdown may also cut a section's reply short between two reaches, and then its `ERR` comes in place of the rest. Before its `OK`, a section's reply has these lines:
 
 | Line | Meaning |
 |-|-|
@@ -106,13 +106,16 @@ A summary has these lines before its `OK`. With `DESIGN`, it has one reach named
 | `VOLUME` | For each reach and layer, the layer's volume in this and all earlier reaches, rounded, less that in the earlier ones alone, rounded. |
 | `SUBTOTAL` | The sums of a reach's `VOLUME` lines, and its square meters that aren't yet measured, including those beyond the last section. |
 | `SITE` | The sums of the `SUBTOTAL` lines. |
+| `REFUSED` | Written `REFUSED lines=N`, and left out if N is 0. N is how many `DESIGN`, `REACH`, `LAYERS`, `GAP` and `SECTION` lines on this connection have got an `ERR`, whatever its code. |
 
-`ORDER` ends each of those lines with `order`, which is its `add` with the percentage on top, in whole cubic meters. The site's is rounded up. The others are rounded up or down, so that they add up exactly to their `SUBTOTAL` and to `SITE`.
+If there's a `REFUSED` line, the figures may be far out, even with `unsurveyed=0`, so look at the earlier replies. The server can't tell whether a later line corrects an earlier one, so the count never falls. A refused `SUMMARY`, `ORDER` or `END` isn't counted.
+
+`ORDER` gives the same lines, and ends all but `REFUSED` with `order`, which is its `add` with the percentage on top, in whole cubic meters. The site's is rounded up. The others are rounded up or down, so that they add up exactly to their `SUBTOTAL` and to `SITE`.
 
 A profile may have 20,000 points, a line 512 KiB, and a plan 32 layers and 200 reaches, with 20,000 points among them. Heights may be within ±1,000 m, offsets ±100 km and chainages ±10,000 km. You may send 16 MiB ahead of the replies that you've read. A connection may be silent for an hour, and a line may take a minute to arrive. If replies wait unread for an hour, the connection may be reset with no `ERR`, even while you're sending. Both sections are measured again for each reach between them, so the largest two take about a minute over 200 reaches.
 
 ## What's proved
-The proofs begin once a line's words and numbers have been read and found valid. They end with the figures for its reply. They don't rule out an internal error, such as an overflow, which would end that one connection.
+The proofs begin once a line's words and numbers have been read and found valid. They end with the figures for its reply. Only the count of refused lines is proved for invalid lines too, and as far as the reply's text. They don't rule out an internal error, such as an overflow, which would end that one connection.
 
 **Gaps and holes**
 - Each reach's part of a stretch is accounted for once, in order, before the totals are given. Shore outside the reaches never is. The first section accounts for all that the reaches have before it, or for nothing with `DESIGN`.
@@ -149,6 +152,7 @@ The proofs begin once a line's words and numbers have been read and found valid.
 - Whatever is accepted into the plan stays as it was sent.
 - Once the plan is complete, a summary or an order is always given, and a section is accepted exactly when it's further along than the last.
 - A refused line, a summary or an order leaves the plan and the survey as they were.
+- The count of refused lines starts at 0. It grows by one for each line of the plan or section that gets an `ERR` and leaves the connection open, and for no other line. Once it's over 0, every summary and order ends with it. Telling which command a refused line was meant for is only tested, and so is leaving `REFUSED` out at 0.
 
 ## What's only tested
 - Reading a line's words and numbers, including a percentage, and which `ERR` code a refused line gets.

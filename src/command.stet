@@ -41,6 +41,11 @@ pub fn parse(line: Str) -> Command {
   }
 }
 
+// Whether the line was meant for the plan or as a section, however wrong the rest of it is.
+pub fn is_survey_input(line: Str) -> Bool {
+  line.words().first() is some("DESIGN" | "REACH" | "LAYERS" | "GAP" | "SECTION")
+}
+
 fn parse_reach(words: [Str]) -> Reach {
   if words.size < 3 { fail Refusal.bad_arguments }
   name = parse_name(words[0])

@@ -81,8 +81,11 @@ pub fn Summary.new(take names: List<Name>, take reaches: List<Subtotal>) -> Summ
 pub data Order { reaches: List<ReachOrder>, site: Int }
 pub data ReachOrder { layers: List<Int>, total: Int }
 
-// With an order, each line ends with its own figure from that.
-pub fn Summary.lines(self, order: Order? = none) -> Text {
+// `refused` is how many lines the figures may be missing. With an order, each line of figures ends
+// with its own from that.
+pub fn Summary.lines(self, refused: Int, order: Order? = none) -> Text {
+  claim if refused > 0 { result.ends_with("REFUSED lines={refused}\nOK\n") }
+
   var text = ""
   for at, each in @reaches {
     ordered = order.map(whole => whole.reaches[at])
@@ -95,7 +98,8 @@ pub fn Summary.lines(self, order: Order? = none) -> Text {
     text.add(" unsurveyed={each.unsurveyed}{order_text(ordered?.total)}\n")
   }
 
-  text + "SITE {volumes_text(@site)} unsurveyed={@unsurveyed}{order_text(order?.site)}\nOK\n"
+  text.add("SITE {volumes_text(@site)} unsurveyed={@unsurveyed}{order_text(order?.site)}\n")
+  text + if refused > 0 { "REFUSED lines={refused}\nOK\n" } else { "OK\n" }
 }
 
 fn order_text(order: Int?) -> Text {

@@ -27,10 +27,22 @@ fn set_once<T>(edit setting: T?, take value: T) {
 // The plan is a draft until the first section, since more reaches may come.
 type Stage = planning(Draft) | surveying(Survey)
 
-pub type Session { stage: Stage }
+pub type Session {
+  stage: Stage,
+  pub readonly refused: Int,  // how many lines of the plan and sections have been refused
+}
   claim if @stage is :surveying(survey) { survey.last is not none }
 
-pub fn Session.new() -> Session { Session { stage: :planning(Draft {}) } }
+pub fn Session.new() -> Session {
+  claim result.refused == 0
+
+  Session { stage: :planning(Draft {}), refused: 0 }
+}
+
+pub fn Session.count_refusal(edit self) { @refused += 1 }
+
+// Whether the two have the same plan and the same survey.
+pub spec fn Session.has_survey_of(self, other: Session) -> Bool { identical(@stage, other.stage) }
 
 // What's known of the plan, at either stage.
 spec fn Session.settings(self) -> Draft {
@@ -81,6 +93,7 @@ fn with_next_part(survey: Survey) -> Survey {
 pub fn Session.run(edit self, take command: Command) -> Text {
   require not @is_replying()
   claim if fails { identical(self, old self) }
+  claim @refused == old @refused
 
   // Each part of the plan is accepted once, and stays as it was sent.
   spec before = (old self).settings()
@@ -137,14 +150,18 @@ pub fn Session.run(edit self, take command: Command) -> Text {
 
   // A summary is given whenever a section could be sent, and is that of the same survey.
   claim if old command is :summary {
-    if @survey() is some(survey) { succeeds and result == survey.summary().lines() } else { fails }
+    if @survey() is some(survey) {
+      succeeds and result == survey.summary().lines(@refused)
+    } else {
+      fails
+    }
   }
 
   // So is an order, which is that summary with its orders at the percentage that was sent.
   claim if old command is :order(percent) {
     if @survey() is some(survey) {
       summary = survey.summary()
-      succeeds and result == summary.lines(order.for_summary(summary, percent))
+      succeeds and result == summary.lines(@refused, order.for_summary(summary, percent))
     } else {
       fails
     }
@@ -166,10 +183,10 @@ pub fn Session.run(edit self, take command: Command) -> Text {
       @stage = :surveying(survey)
       return reply
     }
-    :summary => return (@survey() else fail Refusal.no_plan).summary().lines()
+    :summary => return (@survey() else fail Refusal.no_plan).summary().lines(@refused)
     :order(percent) => {
       summary = (@survey() else fail Refusal.no_plan).summary()
-      return summary.lines(order.for_summary(summary, percent))
+      return summary.lines(@refused, order.for_summary(summary, percent))
     }
     :end => {}
   }
@@ -184,6 +201,7 @@ pub fn Session.is_replying(self) -> Bool {
 // Returns the next piece of a section's reply.
 pub fn Session.resume(edit self) -> Text {
   require @is_replying()
+  claim @refused == old @refused
 
   // The survey that's kept is one part further on, and the piece is that part's.
   claim if old @stage is :surveying(survey) and with_next_part(survey) returns next {

@@ -101,9 +101,17 @@ fn off_core(edit session: Session, work: pure fn(edit Session) -> Reply) -> Repl
 }
 
 fn respond(edit session: Session, line: Str) -> Reply {
-  // Only a line that parses and is accepted changes the session.
-  claim identical(session, old session)
+  // Only a line that parses and is accepted changes the plan or the survey.
+  claim session.has_survey_of(old session)
     or (last Session.run returned reply and result.text == reply)
+
+  // Any other line gets an ERR, and is counted exactly when it was for the plan or a section.
+  claim if last Session.run returned reply {
+    result.text == reply and session.refused == old session.refused
+  } else {
+    result.text.starts_with("ERR ")
+      and session.refused == old session.refused + if command.is_survey_input(line) { 1 } else { 0 }
+  }
 
   // The command that's run is the one on the line, and it's run once.
   claim before Session.run(_, request) { last command.parse(line) returned request }
@@ -114,6 +122,8 @@ fn respond(edit session: Session, line: Str) -> Reply {
     is_last = request is :end
     Reply { text: session.run(request), is_last }
   } catch refusal {
+    if command.is_survey_input(line) { session.count_refusal() }
+
     // A client that sends an unknown command may be speaking some other protocol.
     Reply { text: refusal.reply(), is_last: refusal is :unknown_command }
   }
