@@ -40,7 +40,8 @@
 - With `DESIGN`, the site runs from the first section to the last, and the shore beyond them isn't
   reported as unsurveyed. With `REACH`, the site is the reaches, wherever the sections are.
 - A client may leave its replies unread for an hour, so a longer upload has to read as it goes.
-- The server lets in only as many clients as could all send 16 MiB ahead at once.
+- The server lets in only as many clients as could all send 16 MiB of the largest lines ahead at once.
+  One that's too small for any still starts, says so in its log, and tells every client `busy`.
 - A gap of exactly the limit is measured across.
 - Ground outside the design's offsets is ignored. A section that misses the design altogether is
   accepted, and leaves the stretches on both its sides unsurveyed.

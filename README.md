@@ -9,7 +9,7 @@ A TCP server that compares streamed seabed profiles with a reclamation design, a
 
 Each connection is one survey. Nothing is saved, so if a connection drops, send the survey again. There's no sign-in or encryption.
 
-The server takes one connection for each 48 MiB of memory, or about 21 for each GiB, and tells any more that it's `busy`. That's the machine's or the container's memory, unless you set a limit such as `STET_MEMORY=2G`.
+The server takes one connection for each 72 MiB of memory, or about 14 for each GiB, and tells any more that they're `busy`. With 48 to 72 MiB it still takes one, and with less it takes none. That's the machine's or the container's memory, unless you set a limit such as `STET_MEMORY=2G`.
 
 This sends a survey from bash:
 

@@ -1,6 +1,6 @@
 // Parses a line into a command, and checks everything about it that doesn't depend on the session.
 import ./design { Reach }
-import ./layers { Layers, Name }
+import ./layers { Layers, Name, max_layers }
 import ./order { Allowance, Percent }
 import ./profile { Chainage, GapLimit, Height, Meters, Offset, Point, Profile }
 import ./refusal { Refusal }
@@ -59,6 +59,12 @@ fn parse_layers(words: [Str]) -> Layers {
   var names = List<Name>(), boundaries = List<Height>()
   for i, word in words {
     if i % 2 == 0 { names.push(parse_name(word)) } else { boundaries.push(parse_height(word)) }
+
+    // A line has room for 131,000 layers. Past the limit, they only need checking and not keeping.
+    if boundaries.size > max_layers {
+      _ = names.pop()
+      _ = boundaries.pop()
+    }
   }
 
   Layers(names, boundaries)

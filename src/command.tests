@@ -68,6 +68,14 @@ test "there may be 32 layers, and no more" {
   expect parse("{line} 99 extra") fails :too_many_layers
 }
 
+test "a line with too many layers is still refused for its other faults first" {
+  line = "LAYERS base" + " 0 lift".repeat(each(32, 33, 34, 1_000))
+  expect parse(line) fails :too_many_layers
+  expect parse("{line} 0") fails :bad_arguments
+  expect parse("{line} deep lift") fails :bad_number
+  expect parse("{line} 0 0") fails :bad_name
+}
+
 expect parse("GAP 0.001") is :gap(_)
 expect parse("GAP 0") fails :out_of_range
 expect parse("GAP -5") fails :out_of_range

@@ -2,7 +2,7 @@
 import ./profile { Height, max_height }
 import ./refusal { Refusal }
 
-const max_layers = 32
+pub const max_layers = 32
 
 const name_characters = ascii_set_where(c => c is 'a'..='z' | 'A'..='Z' | '0'..='9' | '_' | '-')
 

@@ -1,6 +1,7 @@
 // Handles one connection: it reads each line, runs it in the connection's session, and replies.
 import cores
 import net
+import runtime
 import tasks
 import server/listener
 import ./command
@@ -13,17 +14,32 @@ const max_line_size = 512 << 10
 // A client may send this much before it reads any replies, as one that uploads a whole file does.
 const max_read_ahead = 16 << 20
 
-pub const options: listener.Options = listener.Options {
+// A client's buffer may grow to twice its read-ahead, and its largest line takes about 10 MiB more.
+// That has to fit in three fifths of its share, or the runtime may stop its task.
+const memory_per_client = 72 << 20
+
+// A lone client needs less, since its buffer doesn't double past half of the server's memory.
+const min_memory = 48 << 20
+
+const options: listener.Options = listener.Options {
   idle_timeout: 1h,   // A vessel may take a long time over its next section.
   write_timeout: 1h,  // This runs even while the client is still uploading.
   request_read_timeout: 1m,
   shutdown_timeout: 4s,
   limits: tasks.Limits { cpu: :per_slice(10s), memory: 128 << 20 },
   files_per_connection: 0,
+  memory_per_connection: memory_per_client / 2,  // The listener shares out half of the memory.
+}
 
-  // This decides how many clients are let in, and each may fill its read-ahead while its largest
-  // section is measured. If memory ran short, the listener would stop reading, and uploads hang.
-  memory_per_connection: max_read_ahead + (8 << 20),
+// Lets in only as many clients as could all reach every limit at once. Left to itself, the listener
+// would take one however little memory it has, and an extra one from a new address.
+pub fn fitted_options() -> listener.Options {
+  if runtime.read(:memory_limit) is some(limit) and limit < min_memory {
+    Log.line("every client will be told busy, since one needs {min_memory >> 20} MiB of memory")
+    return listener.Options { ..options, max_connections: 0 }
+  }
+
+  listener.Options { ..options, max_connections: options.effective_max_connections() }
 }
 
 pub fn handle_connection(edit connection: listener.Connection) {

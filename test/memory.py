@@ -103,3 +103,6 @@ SIZES = range(16, 512)
 for count in (1, 2, 3, 4):
     mebibytes = SIZES[bisect_left(SIZES, count, key=places)]
     check_full_server(mebibytes, *heavy_upload(random.Random(count)))
+
+# These are README.md's figures.
+assert [places(mebibytes) for mebibytes in (47, 48, 143, 144, 1024)] == [0, 1, 1, 2, 14]

@@ -163,7 +163,7 @@ def check_full_server(design, layers, sections):
 
     with ExitStack() as stack:
         connections = list(iter(lambda: admit(stack), None))
-        assert len(connections) >= 5
+        assert len(connections) == 3
         with ThreadPoolExecutor(len(connections)) as pool:
             list(pool.map(lambda connection: connection.sendall(upload), connections))
         for connection in connections:
