@@ -8,6 +8,22 @@ fn with_server(scenario: fn()) {
   scenarios.run(main, settings: ["--listen", "127.0.0.1:8090"], scenario)
 }
 
+// The simulated machine has no memory limit, so this is how a test gets a server that's full.
+fn with_one_place(scenario: fn()) { scenarios.run(serve_one_client, scenario) }
+
+fn serve_one_client() -> u8 {
+  options = listener.Options { ..talk.fitted_options(), max_connections: 1 }
+  has_listened = listener.serve(
+    "127.0.0.1",
+    8090,
+    options,
+    _ => {},
+    connection => talk.handle_connection(edit connection),
+    talk.send_goodbye,
+  )
+  if has_listened { 0 } else { 1 }
+}
+
 // Sends text on the named connection, which stays open, and returns what arrives within a second.
 fn send(connection: Str, text: Str) -> Text {
   write_bytes(connection, text, 1s).bytes().utf8_lossy()
@@ -44,6 +60,38 @@ test "a client may be silent for up to an hour" with scenarios {
     wait(59m)
     expect send("a", "") == ""
     wait(5m)
+    expect send_last("a", "").starts_with("ERR timed_out ")
+  })
+}
+
+test "a line may pause for 59 minutes, and keeps its place on a full server" with scenarios {
+  with_one_place(() => {
+    _ = send("a", "DESIGN 0,1 10,1\nLAYERS sand\nGAP 50\nSECTION 0 0,0 10,0\n")
+    expect send("a", "SECTION 10 0,") == ""
+    for i, pause in [10s, 2m, 57m] {
+      wait(pause)
+      expect send_last("newcomer-{i}", "GAP 50\n").starts_with("ERR busy ")
+    }
+
+    expect send("a", "-1 10,-1\n").ends_with(
+      "\nTOTAL add=150 remove=0 running_add=150 running_remove=0 running_unsurveyed=0\nOK\n"
+    )
+  })
+}
+
+test "a line that never ends times out an hour after its first byte" with scenarios {
+  drip = each("", "1")
+  with_server(() => {
+    expect send("a", "GAP 50\n") == "OK\n"
+    expect send("a", "SECTION 10 0,") == ""
+    for _ in 0..5 {
+      wait(10m)
+      expect send("a", drip) == ""
+    }
+
+    wait(9m)
+    expect send("a", "") == ""
+    wait(6m)
     expect send_last("a", "").starts_with("ERR timed_out ")
   })
 }
