@@ -96,6 +96,37 @@ test "a line that never ends times out an hour after its first byte" with scenar
   })
 }
 
+type BlockSize = Int where 1 <= it <= 24
+type Minutes = Int where 0 <= it <= 59
+
+// A vessel's software pauses, and then writes some bytes, which may end anywhere.
+data Block { pause: Minutes, size: BlockSize }
+
+test "blocks may end anywhere, if each line takes under an hour" (blocks: [Block; 8])
+    with scenarios {
+  survey = "DESIGN 0,1 10,1\r\n \r\nLAYERS sand\n\n   \nSECTION 0 0,0 10,0\n".repeat(4)
+  with_one_place(() => {
+    expect send("a", "GAP 50\n") == "OK\n"
+    var sent = 0, replies = "", line_age = 0  // The age is in minutes, since the line's first byte.
+    for i, block in blocks {
+      pause = min(block.pause, 59 - line_age)
+      wait(1m * pause, jumps: 2)
+      expect send_last("newcomer-{i}", "GAP 50\n").starts_with("ERR busy ")
+
+      bytes = survey[sent..sent + block.size]
+      is_same_line = sent > 0 and survey[sent - 1] != '\n' and not bytes.has('\n')
+      line_age = if is_same_line { line_age + pause } else { 0 }
+      replies.add(send("a", bytes))
+      sent += block.size
+    }
+
+    replies.add(send_last("a", "{survey[sent..]}END\n"))
+    scenarios.close("a")
+    wait(5s)
+    expect "OK\n{replies}" == send_last("prompt", "GAP 50\n{survey}END\n")
+  })
+}
+
 // A scene's named connections read whenever they write, so a client that doesn't needs a socket.
 fn connect() -> net.Conn { net.connect("127.0.0.1", 8090) }
 
