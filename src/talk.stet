@@ -22,9 +22,9 @@ const memory_per_client = 72 << 20
 const min_memory = 48 << 20
 
 const options: listener.Options = listener.Options {
-  idle_timeout: 1h,   // A vessel may take a long time over its next section.
-  write_timeout: 1h,  // This runs even while the client is still uploading.
-  request_read_timeout: 1m,
+  idle_timeout: 1h,          // A vessel may take a long time over its next section.
+  request_read_timeout: 1h,  // Its software may write in blocks, and so pause inside a line.
+  write_timeout: 1h,         // This runs even while the client is still uploading.
   shutdown_timeout: 4s,
   limits: tasks.Limits { cpu: :per_slice(10s), memory: 128 << 20 },
   files_per_connection: 0,
