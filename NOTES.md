@@ -19,6 +19,7 @@
 6. Apart from the count in rule 12, a line that's refused changes nothing in my survey. Nor does
    `SUMMARY`, `ORDER` or anyone else's survey.
 7. Once I'm let in, I get all of my replies if I keep to README.md's limits, unless the server stops.
+   I'm let in, and a place is mine, only once my first line has arrived.
 8. For each layer, the reaches' whole cubic meters add up exactly to its running volume, to add and
    to remove alike, and none is negative.
 9. Splitting a reach into two with the same profile changes no `LAYER` or `TOTAL` line.

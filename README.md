@@ -11,6 +11,8 @@ Each connection is one survey. Nothing is saved, so if a connection drops, send 
 
 The server takes one connection for each 72 MiB of memory, or about 14 for each GiB, and tells any more that they're `busy`. With 48 to 72 MiB it still takes one, and with less it takes none. That's the machine's or the container's memory, unless you set a limit such as `STET_MEMORY=2G`.
 
+A place is only yours once your first line has arrived, so send one as soon as you connect. Until then, a full server may give your place to a newcomer, usually after five seconds, and tell you that it's `busy`.
+
 This sends a survey from bash:
 
 ```bash
@@ -112,7 +114,7 @@ If there's a `REFUSED` line, the figures may be far out, even with `unsurveyed=0
 
 `ORDER` gives the same lines, and ends all but `REFUSED` with `order`, which is its `add` with the percentage on top, in whole cubic meters. The site's is rounded up. The others are rounded up or down, so that they add up exactly to their `SUBTOTAL` and to `SITE`.
 
-A profile may have 20,000 points, a line 512 KiB, and a plan 32 layers and 200 reaches, with 20,000 points among them. Heights may be within ±1,000 m, offsets ±100 km and chainages ±10,000 km. You may send 16 MiB ahead of the replies that you've read. A connection may be silent for an hour, and a line may take an hour to arrive, from its first byte. If replies wait unread for an hour, the connection may be reset with no `ERR`, even while you're sending. Both sections are measured again for each reach between them, so the largest two take about a minute over 200 reaches.
+A profile may have 20,000 points, a line 512 KiB, and a plan 32 layers and 200 reaches, with 20,000 points among them. Heights may be within ±1,000 m, offsets ±100 km and chainages ±10,000 km. You may send 16 MiB ahead of the replies that you've read. Once you have your place, you may be silent for an hour, and a line may take an hour to arrive, from its first byte. If replies wait unread for an hour, the connection may be reset with no `ERR`, even while you're sending. Both sections are measured again for each reach between them, so the largest two take about a minute over 200 reaches.
 
 ## What's proved
 The proofs begin once a line's words and numbers have been read and found valid. They end with the figures for its reply. Only the count of refused lines is proved for invalid lines too, and as far as the reply's text. They don't rule out an internal error, such as an overflow, which would end that one connection.

@@ -96,6 +96,20 @@ test "a line that never ends times out an hour after its first byte" with scenar
   })
 }
 
+test "a place is only a client's own once its first line has arrived" with scenarios {
+  start = each("", "GAP 5")
+  with_one_place(() => {
+    expect send("a", start) == ""
+    wait(7s)
+    expect send("b", "GAP 50\n") == "OK\n"
+    expect send_last("a", "").starts_with("ERR busy ")
+
+    wait(59m)
+    expect send_last("c", "GAP 50\n").starts_with("ERR busy ")
+    expect send("b", "LAYERS sand\n") == "OK\n"
+  })
+}
+
 type BlockSize = Int where 1 <= it <= 24
 type Minutes = Int where 0 <= it <= 59
 
