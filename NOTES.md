@@ -1,10 +1,7 @@
 # Notes
 
 ## Open questions about the spec
-- **Which way is an `order` rounded on a `VOLUME` or `SUBTOTAL` line?** The ticket allows either, but
-  rule 4 needs them to add up. So we round up the running sum of the `VOLUME` lines, in the reply's
-  order, and give each line what that grows by. One layer's orders, added up by hand over the
-  reaches, may then be over or under by nearly a cubic meter for each reach. No reply has that sum.
+None.
 
 ## Rules that must always hold
 1. Material to remove never cancels material to add, within a section or between sections.
@@ -44,8 +41,8 @@
 - The server lets in only as many clients as could all send 16 MiB of the largest lines ahead at once.
   One that's too small for any still starts, says so in its log, and tells every client `busy`.
 - A gap of exactly the limit is measured across.
-- Ground outside the design's offsets is ignored. A section that misses the design altogether is
-  accepted, and leaves the stretches on both its sides unsurveyed.
+- A section that misses the design altogether is accepted, and leaves the stretches on both its sides
+  unsurveyed.
 - A volume is never carried past a section. If one has a hole, its two neighbors aren't averaged
   across it, even if they're within the limit of each other.
 - A refused section is passed over, so the next is averaged with the last one that was accepted.
@@ -58,7 +55,8 @@
 - A crossing is given to the nearest millimeter, and a half goes to the greater offset.
 - A stretch's volume is the growth of the rounded running volume, so two equal stretches may differ
   by a cubic meter in each layer. So may two equal reaches.
-- Two lines with the same `add` may differ by a cubic meter in their `order`.
+- For orders, the running sum of the `VOLUME` lines is rounded up, in the reply's order, and each line
+  gets what that grows by. So two lines with the same `add` may differ by a cubic meter in their `order`.
 - Unsurveyed square meters are rounded up, so 0 means that nothing was missed. A summary rounds each
   reach's, so `SITE` may show a little more than `running_unsurveyed` even when the survey is over.
 - Ground that only touches the design doesn't cross it. Ground that runs along the design and then

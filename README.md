@@ -7,7 +7,7 @@ A TCP server that compares streamed seabed profiles with a reclamation design, a
     stet build
     tmp/main --listen 127.0.0.1:9000
 
-Each connection is one survey. Nothing is saved, so if a connection drops, send the survey again. There's no sign-in or encryption.
+Each connection is one survey. Nothing is saved, so if a connection drops, send the survey again. There's no sign-in or encryption. The server is for a trusted network, since any client can hold a place for an hour with each line, or slow the others.
 
 The server takes one connection for each 72 MiB of memory, or about 14 for each GiB, and tells any more that they're `busy`. With 48 to 72 MiB it still takes one, and with less it takes none. That's the machine's or the container's memory, unless you set a limit such as `STET_MEMORY=2G`.
 
@@ -99,6 +99,8 @@ Every reply ends with `OK`, or is the one line `ERR code advice`. A refused line
 
 `CROSSING` and `AREA` use the reach that holds the section's chainage, ends included, or the later one where two meet. A section outside every reach has no crossings and zero areas, but is still a neighbor.
 
+Ground outside the design's offsets is ignored. A design that stops above the seabed is measured as if it ended in a wall, so draw a slope all the way down.
+
 The *stretch* between two sections has a *part* in each reach that it overlaps. A part's volume is the average of both sections' areas against that reach's design, times the part's length. Only the offsets that both sections cover count, so next to a short section or a hole, those areas are smaller than the `AREA` lines. The gap limit is on the whole stretch, however short its parts.
 
 A summary has these lines before its `OK`. With `DESIGN`, it has one reach named `design`, from the first section to the last.
@@ -112,7 +114,7 @@ A summary has these lines before its `OK`. With `DESIGN`, it has one reach named
 
 If there's a `REFUSED` line, the figures may be far out, even with `unsurveyed=0`, so look at the earlier replies. The server can't tell whether a later line corrects an earlier one, so the count never falls. A refused `SUMMARY`, `ORDER` or `END` isn't counted.
 
-`ORDER` gives the same lines, and ends all but `REFUSED` with `order`, which is its `add` with the percentage on top, in whole cubic meters. The site's is rounded up. The others are rounded up or down, so that they add up exactly to their `SUBTOTAL` and to `SITE`.
+`ORDER` gives the same lines, and ends all but `REFUSED` with `order`, which is its `add` with the percentage on top, in whole cubic meters. The site's is rounded up. The others are rounded up or down, so that they add up exactly to their `SUBTOTAL` and to `SITE`. But one layer's orders, added up over the reaches, may be over or under by nearly a cubic meter for each reach.
 
 A profile may have 20,000 points, a line 512 KiB, and a plan 32 layers and 200 reaches, with 20,000 points among them. Heights may be within ±1,000 m, offsets ±100 km and chainages ±10,000 km. You may send 16 MiB ahead of the replies that you've read. Once you have your place, you may be silent for an hour, and a line may take an hour to arrive, from its first byte. If replies wait unread for an hour, the connection may be reset with no `ERR`, even while you're sending. Both sections are measured again for each reach between them, so the largest two take about a minute over 200 reaches.
 
@@ -166,5 +168,7 @@ The proofs begin once a line's words and numbers have been read and found valid.
 - Connections, timeouts, memory and shutdown, handing a session to a helper thread and back, that clients don't affect each other, and the largest inputs.
 
 Random surveys compare every line of every reply with an independent model, in src/model.tests. They have a `DESIGN` or up to 12 reaches, with summaries, orders and refused lines mixed in, on sites from millimeters wide to nearly the protocol's limits, and some run three at a time through the whole server. Each has eight sections of up to 60 points, so longer and denser surveys have hand-picked cases alone.
+
+The memory that a client needs was measured. `test/memory.py` fills the smallest servers that take one to four clients, and each client sends 16 MiB of the heaviest lines.
 
 `slow/late_reader.py` takes seven minutes and `slow/longest_stretch.py` takes one, so `stet test --scripts` doesn't run them.
