@@ -119,7 +119,7 @@ If there's a `REFUSED` line, the figures may be far out, even with `unsurveyed=0
 A profile may have 20,000 points, a line 512 KiB, and a plan 32 layers and 200 reaches, with 20,000 points among them. Heights may be within ±1,000 m, offsets ±100 km and chainages ±10,000 km. You may send 16 MiB ahead of the replies that you've read. Once you have your place, you may be silent for an hour, and a line may take an hour to arrive, from its first byte. If replies wait unread for an hour, the connection may be reset with no `ERR`, even while you're sending. Both sections are measured again for each reach between them, so the largest two take about a minute over 200 reaches.
 
 ## What's proved
-The proofs begin once a line's words and numbers have been read and found valid. They end with the figures for its reply. Only the count of refused lines is proved for invalid lines too, and as far as the reply's text. They don't rule out an internal error, such as an overflow, which would end that one connection.
+The proofs begin once a line's words and numbers have been read and found valid. They end with the figures for its reply. What they say of refused lines holds for invalid ones too, and their count is proved as far as the reply's text. They don't rule out an internal error, such as an overflow, which would end that one connection.
 
 **Gaps and holes**
 - Each reach's part of a stretch is accounted for once, in order, before the totals are given. Shore outside the reaches never is. The first section accounts for all that the reaches have before it, or for nothing with `DESIGN`.
