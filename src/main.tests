@@ -54,6 +54,23 @@ test "an unknown command or an overlong line closes the connection" with scenari
   })
 }
 
+test "a line may have 512 KiB before its line ending, and no more" with scenarios {
+  ending = each("\n", "\r\n")
+  longest = "GAP 50".pad_end(524_288)
+  with_server(() => {
+    expect send("a", longest + ending) == "OK\n"
+    expect send_last("b", "{longest} {ending}")
+      == "ERR line_too_long a line has at most 524288 bytes\n"
+  })
+}
+
+test "a byte-order mark makes a command unknown, and closes the connection" with scenarios {
+  with_server(() => {
+    reply = send_last("a", "\u{FEFF}GAP 50\nGAP 50\n")
+    expect reply.starts_with("ERR unknown_command ") and reply.lines().size == 1
+  })
+}
+
 test "a client may be silent for up to an hour" with scenarios {
   with_server(() => {
     expect send("a", "DESIGN 0,4 10,4\n") == "OK\n"
