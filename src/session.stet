@@ -1,4 +1,6 @@
-// All that one connection has told the server. Nothing here waits or is shared.
+// Turns one connection's lines into replies. Nothing here waits or is shared.
+//
+// Give each line to `respond`, and then call `resume` for as long as `is_replying`.
 import ./command { Command }
 import ./design { Design, Reach }
 import ./layers { Layers }
@@ -29,7 +31,7 @@ type Stage = planning(Draft) | surveying(Survey)
 
 pub type Session {
   stage: Stage,
-  pub readonly refused: Int,  // how many lines of the plan and sections have been refused
+  refused: Int,  // how many lines of the plan and sections have been refused
 }
   claim if @stage is :surveying(survey) { survey.last is not none }
 
@@ -39,10 +41,38 @@ pub fn Session.new() -> Session {
   Session { stage: :planning(Draft {}), refused: 0 }
 }
 
-pub fn Session.count_refusal(edit self) { @refused += 1 }
+// `is_last` means that the connection is to be closed after it.
+pub data Reply { text: Text, is_last: Bool }
 
-// Whether the two have the same plan and the same survey.
-pub spec fn Session.has_survey_of(self, other: Session) -> Bool { identical(@stage, other.stage) }
+// If a section's stretch has several parts, the reply only goes as far as the first of them, and
+// `resume` gives the rest.
+pub fn Session.respond(edit self, line: Str) -> Reply {
+  // Only a line that parses and is accepted changes the plan or the survey.
+  claim identical(@stage, old @stage) or (last Session.run returned reply and result.text == reply)
+
+  // Any other line gets an ERR, and is counted exactly when it was for the plan or a section.
+  claim if last Session.run returned reply {
+    result.text == reply and @refused == old @refused
+  } else {
+    result.text.starts_with("ERR ")
+      and @refused == old @refused + if command.is_survey_input(line) { 1 } else { 0 }
+  }
+
+  // The command that's run is the one on the line, and it's run once.
+  claim before Session.run(_, request) { last command.parse(line) returned request }
+  claim Session.run.calls.size <= 1
+
+  {
+    request = command.parse(line)
+    is_last = request is :end
+    Reply { text: @run(request), is_last }
+  } catch refusal {
+    if command.is_survey_input(line) { @refused += 1 }
+
+    // A client that sends an unknown command may be speaking some other protocol.
+    Reply { text: refusal.reply(), is_last: refusal is :unknown_command }
+  }
+}
 
 // What's known of the plan, at either stage.
 spec fn Session.settings(self) -> Draft {
@@ -88,9 +118,8 @@ fn with_next_part(survey: Survey) -> Survey {
   next
 }
 
-// Carries out a command, and returns the reply. If a section's stretch has several parts, that's
-// only as far as the first of them, and `resume` gives the rest.
-pub fn Session.run(edit self, take command: Command) -> Text {
+// Carries out a command, and returns the reply.
+fn Session.run(edit self, take command: Command) -> Text {
   require not @is_replying()
   claim if fails { identical(self, old self) }
   claim @refused == old @refused

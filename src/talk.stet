@@ -1,10 +1,9 @@
-// Handles one connection: it reads each line, runs it in the connection's session, and replies.
+// Handles one connection: it reads each line, gives it to the session, and sends the reply.
 import cores
 import net
 import runtime
 import tasks
 import server/listener
-import ./command
 import ./refusal { Refusal }
 import ./session { Session }
 
@@ -60,7 +59,7 @@ fn answer_lines(edit connection: listener.Connection) {
 
     line = bytes.utf8_lossy()
     if line.is_blank() { continue }
-    reply = off_core(edit session, next => respond(edit next, line))
+    reply = off_core(edit session, next => next.respond(line))
     connection.send_while_reading(reply.text, max_read_ahead)
     if reply.is_last { return }
 
@@ -68,8 +67,8 @@ fn answer_lines(edit connection: listener.Connection) {
     // time, it takes no more memory than any other, and no longer a turn on a helper thread.
     while session.is_replying() {
       connection.mark_idle()  // So a shutdown gives its reason, and doesn't reset the connection.
-      piece = off_core(edit session, next => Reply { text: next.resume(), is_last: false })
-      connection.send_while_reading(piece.text, max_read_ahead)
+      more = off_core(edit session, next => next.resume())
+      connection.send_while_reading(more, max_read_ahead)
     }
   }
 }
@@ -96,53 +95,22 @@ fn is_sending(socket: net.Conn) -> Bool {
   Net.unacked_bytes(socket) > 0 and Net.peek(socket) is not :broken
 }
 
-data Reply { text: Text, is_last: Bool }
-
 // The largest section takes most of a second, which other clients shouldn't have to wait for. A
 // helper thread can't edit the session, so it works on a copy.
-fn off_core(edit session: Session, work: pure fn(edit Session) -> Reply) -> Reply {
+fn off_core<T: Copy + Owned>(edit session: Session, work: pure fn(edit Session) -> T) -> T {
   outcome = cores.compute(() => {
     var next = copy session
-    reply = work(edit next)
-    (next, reply)
+    answer = work(edit next)
+    (next, answer)
   })
 
-  (next, reply) = outcome else {
+  (next, answer) = outcome else {
     if listener.is_draining() { fail listener.EndReason.draining }
     fail listener.EndReason.full
   }
 
   session = next
-  reply
-}
-
-fn respond(edit session: Session, line: Str) -> Reply {
-  // Only a line that parses and is accepted changes the plan or the survey.
-  claim session.has_survey_of(old session)
-    or (last Session.run returned reply and result.text == reply)
-
-  // Any other line gets an ERR, and is counted exactly when it was for the plan or a section.
-  claim if last Session.run returned reply {
-    result.text == reply and session.refused == old session.refused
-  } else {
-    result.text.starts_with("ERR ")
-      and session.refused == old session.refused + if command.is_survey_input(line) { 1 } else { 0 }
-  }
-
-  // The command that's run is the one on the line, and it's run once.
-  claim before Session.run(_, request) { last command.parse(line) returned request }
-  claim Session.run.calls.size <= 1
-
-  {
-    request = command.parse(line)
-    is_last = request is :end
-    Reply { text: session.run(request), is_last }
-  } catch refusal {
-    if command.is_survey_input(line) { session.count_refusal() }
-
-    // A client that sends an unknown command may be speaking some other protocol.
-    Reply { text: refusal.reply(), is_last: refusal is :unknown_command }
-  }
+  answer
 }
 
 // The listener calls this whenever a connection ends, unless handle_connection returned normally.
