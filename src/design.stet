@@ -2,6 +2,7 @@
 import ./layers { Name }
 import ./profile { Chainage, Meters, Profile, max_chainage, max_points }
 import ./refusal { Refusal }
+import ./spans { Span }
 
 const max_reaches = 200
 
@@ -51,6 +52,9 @@ pub fn Design.add(edit self, take reach: Reach) {
   if points + reach.profile.points.size > max_points { fail Refusal.too_many_points }
   @reaches.push(reach)
 }
+
+// The offsets that a reach's profile runs between.
+pub fn Design.extent(self, reach: Size) -> Span { spans.extent(@reaches[reach].profile) }
 
 // The index of the reach that holds a chainage, ends included. Where two meet, it's the later one.
 pub fn Design.reach_at(self, chainage: Chainage) -> Size? {

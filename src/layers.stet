@@ -43,3 +43,10 @@ pub fn Layers.new(names: [Name], boundaries: [Height]) -> Layers {
 
   Layers { all }
 }
+
+pub fn Layers.names(self) -> List<Name> { @all.map(layer => layer.name) }
+
+// Whether these are the layers' names, from the bottom up. Claims use this, and not `names`.
+pub spec fn Layers.are_named(self, names: [Name]) -> Bool {
+  names.size == @all.size and every i, layer in @all { names[i] == layer.name }
+}

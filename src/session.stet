@@ -224,7 +224,7 @@ fn Session.run(edit self, take command: Command) -> Text {
 }
 
 pub fn Session.is_replying(self) -> Bool {
-  @stage is :surveying(survey) and not survey.parts_left.is_empty()
+  @stage is :surveying(survey) and survey.stretch is not none
 }
 
 // Returns the next piece of a section's reply.
@@ -244,7 +244,7 @@ pub fn Session.resume(edit self) -> Text {
 }
 
 fn answer_section(edit survey: Survey, chainage: Chainage, take ground: Profile) -> Text {
-  require survey.parts_left.is_empty()
+  require survey.stretch is none
   claim Survey.add_section.calls.size <= 1 and answer_next_part.calls.size <= 1
   claim if succeeds {
     last Survey.add_section(_, chainage, ground) returned report
@@ -256,14 +256,17 @@ fn answer_section(edit survey: Survey, chainage: Chainage, take ground: Profile)
 }
 
 fn answer_next_part(edit survey: Survey) -> Text {
+  require survey.stretch is not none
+
   // Each part's patches are reported, and the totals come only when no part is left out of them.
-  claim Survey.add_part.calls.size == if old survey.parts_left.is_empty() { 0 } else { 1 }
-  claim Survey.finish_stretch.calls.size == if survey.parts_left.is_empty() { 1 } else { 0 }
+  claim Survey.add_part.calls.size == if (old survey).parts_left().is_empty() { 0 } else { 1 }
+  claim Survey.finish_stretch.calls.size == if survey.stretch is none { 1 } else { 0 }
+  claim (survey.stretch is none) == ((old survey).parts_left().size <= 1)
   claim if last Survey.add_part returned patches { result.starts_with(patches.lines()) }
   claim if last Survey.finish_stretch returned totals { result.ends_with(totals.lines()) }
 
-  patches = if survey.parts_left.is_empty() { "" } else { survey.add_part().lines() }
-  if survey.parts_left.is_empty() { patches + survey.finish_stretch().lines() } else { patches }
+  patches = if survey.has_parts_left() { survey.add_part().lines() } else { "" }
+  if survey.has_parts_left() { patches } else { patches + survey.finish_stretch().lines() }
 }
 
 fn Session.edit_plan(edit self, change: fn(edit Draft) fails Refusal) {

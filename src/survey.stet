@@ -1,7 +1,7 @@
 // A run of sections along the shore, all compared with one plan.
 //
-// Each section ends a stretch. After `add_section`, call `add_part` for each of the stretch's
-// parts, and then `finish_stretch`.
+// Each section ends a stretch. After `add_section`, call `add_part` for as long as
+// `has_parts_left`, and then `finish_stretch`.
 import ./design { Part, Reach }
 import ./profile { Chainage, GapLimit, Meters, Profile }
 import ./refusal { Refusal }
@@ -11,31 +11,40 @@ import ./spans { Span, Spans, covers, is_in, is_sounded }
 import ./strip { Areas }
 import ./volumes { Breakdown, Ledger, Tally }
 
+// The shore up to a survey's last section, while it's being measured one part at a time.
+pub data Stretch {
+  start: Section?,         // the section before, which the first section doesn't have
+  parts_left: List<Part>,  // in order along the shore
+  before: List<Tally>,     // each layer's, as it was at the start
+}
+
 pub type Survey {
   pub readonly plan: Plan,
   pub readonly last: Section? = none,
-  pub readonly parts_left: List<Part> = [],  // of the stretch that ends at `last`
-  start: Section? = none,                    // of that stretch, until it's finished
-  before: List<Tally>,                       // the tallies as they were at its start
-  ledgers: List<Ledger>,                     // for each layer
-  unsurveyed: List<i128>,                    // for each reach, the square millimeters reported
+  pub readonly stretch: Stretch? = none,  // the one that's under way, until it's finished
+  ledgers: List<Ledger>,                  // for each layer
+  unsurveyed: List<i128>,                 // for each reach, the square millimeters reported
 }
-  claim @ledgers.size == @before.size == @plan.layers.all.size
-  claim every i, ledger in @ledgers {
-    ledger.by_reach.size == @plan.design.reaches.size
-      and @before[i].add <= ledger.tally.add
-      and @before[i].remove <= ledger.tally.remove
-  }
-
+  claim @ledgers.size == @plan.layers.all.size
+  claim every ledger in @ledgers { ledger.by_reach.size == @plan.design.reaches.size }
   claim @unsurveyed.size == @plan.design.reaches.size and every area in @unsurveyed { area >= 0 }
-  claim every part in @parts_left { part.reach < @plan.design.reaches.size }
-  claim if @start is some(start) { start.follows(@plan) }
   claim if @last is some(last) { last.follows(@plan) }
+  claim if @stretch is some(stretch) { stretch.belongs_to(@plan, @ledgers) }
   claim if @last is none {
-    @parts_left.is_empty()
+    @stretch is none
       and (every area in @unsurveyed { area == 0 })
       and every ledger in @ledgers { ledger.tally.add == 0 and ledger.tally.remove == 0 }
   }
+
+// Whether the stretch was made under this plan, and no layer's volume has fallen since its start.
+spec fn Stretch.belongs_to(self, plan: Plan, ledgers: [Ledger]) -> Bool {
+  (if @start is some(start) { start.follows(plan) })
+    and (every part in @parts_left { part.reach < plan.design.reaches.size })
+    and @before.size == ledgers.size
+    and every i, ledger in ledgers {
+      @before[i].add <= ledger.tally.add and @before[i].remove <= ledger.tally.remove
+    }
+}
 
 pub fn Survey.new(take plan: Plan) -> Survey {
   claim identical(result.plan, plan) and result.last is none
@@ -43,13 +52,12 @@ pub fn Survey.new(take plan: Plan) -> Survey {
   claim every ledger in result.ledgers { ledger.tally.add == 0 and ledger.tally.remove == 0 }
 
   reach_count = plan.design.reaches.size
-  before = plan.layers.all.map(_ => Tally())
   ledgers = plan.layers.all.map(_ => Ledger(reach_count))
-  Survey { plan, before, ledgers, unsurveyed: List.filled(reach_count, i128(0)) }
+  Survey { plan, ledgers, unsurveyed: List.filled(reach_count, i128(0)) }
 }
 
 pub fn Survey.add_section(edit self, chainage: Chainage, take ground: Profile) -> Report {
-  require @parts_left.is_empty()
+  require @stretch is none
 
   // A section is refused exactly when it isn't further along than the last, and changes nothing.
   claim fails == (old @last is some(last) and chainage <= last.chainage)
@@ -63,14 +71,14 @@ pub fn Survey.add_section(edit self, chainage: Chainage, take ground: Profile) -
 
   // The stretch runs from the section before, and each reach's part of it waits to be added.
   claim if succeeds {
-    @start == old @last and @plan.design.is_divided_into(@parts_left, @start?.chainage, chainage)
+    @stretch is some(stretch)
+      and stretch.start == old @last
+      and @plan.design.is_divided_into(stretch.parts_left, stretch.start?.chainage, chainage)
+      and every i, ledger in @ledgers { stretch.before[i] == ledger.tally }
   }
 
   // Only those parts add to the totals.
   claim @ledgers == old @ledgers and @unsurveyed == old @unsurveyed
-  claim if succeeds {
-    every i, ledger in @ledgers { @before[i] == ledger.tally }
-  }
 
   // The areas that are reported are those of this ground in the reach that holds it, as `follows`
   // says, and each has its layer's name.
@@ -79,29 +87,40 @@ pub fn Survey.add_section(edit self, chainage: Chainage, take ground: Profile) -
       and kept.reach == @plan.design.reach_at(chainage)
       and result.areas == kept.areas
       and result.crossings == kept.crossings
-      and result.names == @plan.layers.all.map(layer => layer.name)
+      and @plan.layers.are_named(result.names)
   }
 
   if @last is some(last) and chainage <= last.chainage { fail Refusal.chainage_order }
   section = Section(@plan, chainage, ground)
-  names = @plan.layers.all.map(layer => layer.name)
-  report = Report { names, crossings: section.crossings, areas: section.areas }
-  @parts_left = @plan.design.parts(@last?.chainage, chainage)
-  @start = replace(edit @last, section)
-  for i, ledger in @ledgers { @before[i] = ledger.tally }
+  report = Report {
+    names: @plan.layers.names(),
+    crossings: section.crossings,
+    areas: section.areas,
+  }
+
+  parts_left = @plan.design.parts(@last?.chainage, chainage)
+  start = replace(edit @last, section)
+  @stretch = Stretch { start, parts_left, before: @ledgers.map(ledger => ledger.tally) }
   report
+}
+
+pub spec fn Survey.parts_left(self) -> List<Part> { @stretch?.parts_left else [] }
+
+pub fn Survey.has_parts_left(self) -> Bool {
+  @stretch is some(stretch) and not stretch.parts_left.is_empty()
 }
 
 // Measures what it can of the stretch's next part, and returns the rest.
 pub fn Survey.add_part(edit self) -> Unsurveyed {
-  require not @parts_left.is_empty()
+  require @has_parts_left()
+  spec next = (old self).parts_left()[0]
+  spec design = (old @plan).design.reaches[next.reach].profile
+  spec across = spans.extent(design)
 
   // Each part is added once, in order, and the stretch stays the same.
-  spec next = old @parts_left[0]
-  spec across = spans.extent((old @plan).design.reaches[next.reach].profile)
-  claim @parts_left == (old @parts_left)[1..] and result.from == next.from and result.to == next.to
+  claim old @stretch is some(was) and @stretch == Stretch { ..was, parts_left: was.parts_left[1..] }
+  claim result.from == next.from and result.to == next.to
   claim identical(@plan, old @plan) and @last == old @last
-  claim @start == old @start and @before == old @before
 
   // No volume is claimed before the first section, or across a gap that's wider than the limit.
   claim if not @is_stretch_short() { @ledgers == old @ledgers }
@@ -112,7 +131,7 @@ pub fn Survey.add_part(edit self) -> Unsurveyed {
     covers(result.offsets.all, x)
       == (is_in(across, x)
         and not (@is_stretch_short()
-          and @start is some(start)
+          and @stretch?.start is some(start)
           and @last is some(end)
           and is_sounded(start.ground.points, @plan.gap_limit, x)
           and is_sounded(end.ground.points, @plan.gap_limit, x)))
@@ -120,21 +139,11 @@ pub fn Survey.add_part(edit self) -> Unsurveyed {
 
   // Each offset of that design is either measured or reported as unsurveyed, and never both. Each
   // layer grows by its own areas in the two sections, over just the measured offsets.
-  claim if @start is some(start)
+  claim if @stretch?.start is some(start)
       and @last is some(end)
       and measurable(start, end, @plan.gap_limit, across) returns measured
-      and measure(
-        @plan.layers,
-        @plan.design.reaches[next.reach].profile,
-        start.ground,
-        measured,
-      ) returns first
-      and measure(
-        @plan.layers,
-        @plan.design.reaches[next.reach].profile,
-        end.ground,
-        measured,
-      ) returns second {
+      and measure(@plan.layers, design, start.ground, measured) returns first
+      and measure(@plan.layers, design, end.ground, measured) returns second {
     splits(across, measured, result.offsets)
       and have_grown(old @ledgers, @ledgers, next, first, second)
   }
@@ -143,11 +152,12 @@ pub fn Survey.add_part(edit self) -> Unsurveyed {
   claim @unsurveyed.sum() == (old @unsurveyed).sum() + seabed_area(result)
   claim every reach, area in @unsurveyed { reach == next.reach or area == (old @unsurveyed)[reach] }
 
-  part = @parts_left.remove(0)
+  edit stretch = @stretch else panic("it has parts left")
+  part = stretch.parts_left.remove(0)
   length = part.to - part.from
-  whole = spans.extent(@plan.design.reaches[part.reach].profile)
+  whole = @plan.design.extent(part.reach)
   var offsets = Spans.of(whole)
-  if @start is some(start) and @last is some(end) {
+  if stretch.start is some(start) and @last is some(end) {
     measured = measurable(start, end, @plan.gap_limit, whole)
     if not measured.all.is_empty() {
       first = start.areas_within(@plan, part.reach, measured)
@@ -163,11 +173,11 @@ pub fn Survey.add_part(edit self) -> Unsurveyed {
 }
 
 pub fn Survey.finish_stretch(edit self) -> Totals {
-  require @parts_left.is_empty()
-  claim identical(self, Survey { ..old self, start: none })
+  require @stretch is not none and not @has_parts_left()
+  claim identical(self, Survey { ..old self, stretch: none })
 
   // Each figure has its layer's name.
-  claim result.names == @plan.layers.all.map(layer => layer.name)
+  claim @plan.layers.are_named(result.names)
   claim result.stretch.layers.size == result.running.layers.size == @ledgers.size
 
   // No stretch takes back what an earlier one reported.
@@ -176,25 +186,26 @@ pub fn Survey.finish_stretch(edit self) -> Totals {
   // The running volumes are the rounded tallies, and grow by just what's reported for the stretch.
   claim every i, running in result.running.layers {
     running == @ledgers[i].tally.rounded()
-      and running.add == @before[i].rounded().add + result.stretch.layers[i].add
-      and running.remove == @before[i].rounded().remove + result.stretch.layers[i].remove
+      and old @stretch is some(finished)
+      and running.add == finished.before[i].rounded().add + result.stretch.layers[i].add
+      and running.remove == finished.before[i].rounded().remove + result.stretch.layers[i].remove
   }
 
   // The unsurveyed total is shown rounded up.
   claim is_rounded_up(result.running_unsurveyed, @unsurveyed.sum())
 
-  @start = none  // The session is copied for each line, so it keeps no more than it needs.
+  Stretch { before, .. } = @stretch.take() else panic("one is under way")
   Totals {
-    names: @plan.layers.all.map(layer => layer.name),
-    stretch: Breakdown(List.filled_by(@ledgers.size, i => @ledgers[i].tally.since(@before[i]))),
+    names: @plan.layers.names(),
+    stretch: Breakdown(List.filled_by(@ledgers.size, i => @ledgers[i].tally.since(before[i]))),
     running: Breakdown(@ledgers.map(ledger => ledger.tally.rounded())),
     running_unsurveyed: square_meters(@unsurveyed.sum()),
   }
 }
 
 pub fn Survey.summary(self) -> Summary {
-  require @parts_left.is_empty()
-  claim result.names == @plan.layers.all.map(layer => layer.name)
+  require @stretch is none
+  claim @plan.layers.are_named(result.names)
   claim result.reaches.size == @plan.design.reaches.size
   claim every reach, subtotal in result.reaches { @has_subtotal(reach, subtotal) }
 
@@ -208,14 +219,14 @@ pub fn Survey.summary(self) -> Summary {
   }
 
   reaches = List.filled_by(@plan.design.reaches.size, reach => @subtotal(reach))
-  Summary(@plan.layers.all.map(layer => layer.name), reaches)
+  Summary(@plan.layers.names(), reaches)
 }
 
 fn Survey.subtotal(self, reach: Size) -> Subtotal {
   require reach < @plan.design.reaches.size
   claim @has_subtotal(reach, result)
 
-  across = spans.extent(@plan.design.reaches[reach].profile)
+  across = @plan.design.extent(reach)
   ahead = @plan.design.part_in(reach, @last?.chainage, none)
   length = if ahead is some(part) { (part.to - part.from).units } else { 0 }
   prove length == @length_ahead(@plan.design.reaches[reach])
@@ -257,7 +268,9 @@ spec fn is_rounded_up(shown: Int, square_millimeters: Int) -> Bool {
 
 // Whether the stretch has a section at each end, and they're within the gap limit of each other.
 spec fn Survey.is_stretch_short(self) -> Bool {
-  @start is some(start) and @last is some(end) and end.chainage - start.chainage <= @plan.gap_limit
+  @stretch?.start is some(start)
+    and @last is some(end)
+    and end.chainage - start.chainage <= @plan.gap_limit
 }
 
 spec fn splits(whole: Span, measured: Spans, unsurveyed: Spans) -> Bool {
