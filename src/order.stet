@@ -5,7 +5,8 @@ import ./volumes { Breakdown }
 pub type Percent = Decimal(3)
 pub type Allowance = Percent where 0 <= it <= 100  // for the fill that settles or washes away
 
-const hundred_percent = 100_000  // in a Percent's units
+// In a Percent's units. Only the code uses this, and the claims have a constant of their own.
+const hundred_percent = 100_000
 
 // Orders that were each rounded by themselves wouldn't add up to their totals. So the running sum
 // of the summary's lines is rounded up, and each line gets what that grows by.
@@ -16,7 +17,7 @@ pub fn for_summary(summary: Summary, percent: Allowance) -> Order {
     is_order_for(result.reaches[at], each.volumes, percent)
   }
 
-  claim 0 <= excess(result.site, summary.site.add, percent) < cubic_meter
+  claim 0 <= excess(result.site, summary.site.add, percent) < excess_per_cubic_meter
 
   // Whoever buys by the layer or by the reach gets just what's needed for the site.
   claim every reach in result.reaches { reach.total == reach.layers.sum() }
@@ -62,9 +63,9 @@ fn rounded_up(add: Int, percent: Allowance) -> Int {
 }
 
 spec fn least_order(add: Int, percent: Percent) -> Int {
-  claim 0 <= excess(result, add, percent) < cubic_meter
+  claim 0 <= excess(result, add, percent) < excess_per_cubic_meter
 
-  add + (add * percent.units).ceil_div(cubic_meter)
+  add + (add * percent.units).ceil_div(excess_per_cubic_meter)
 }
 
 spec fn is_order_for(order: ReachOrder, volumes: Breakdown, percent: Percent) -> Bool {
@@ -74,14 +75,17 @@ spec fn is_order_for(order: ReachOrder, volumes: Breakdown, percent: Percent) ->
 }
 
 spec fn is_near(order: Int, add: Int, percent: Percent) -> Bool {
-  excess(order, add, percent).abs() < cubic_meter
+  excess(order, add, percent).abs() < excess_per_cubic_meter
 }
 
-const cubic_meter = 100 * 1_000  // in the units of `excess`
+// Only the claims use this. It equals `hundred_percent`, but is kept apart from it, so that one
+// slip can't change both the code and what checks it.
+const excess_per_cubic_meter = 100 * 1_000
 
-// How far an order is over `add` with the percentage on top.
+// How far an order is over `add` with the percentage on top, in hundred-thousandths of a cubic
+// meter.
 spec fn excess(order: Int, add: Int, percent: Percent) -> Int {
-  (order - add) * cubic_meter - add * percent.units
+  (order - add) * excess_per_cubic_meter - add * percent.units
 }
 
 // Whichever way an order is rounded, it covers the volume in place, and buys no fill for nothing.

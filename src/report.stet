@@ -5,14 +5,14 @@ import ./spans { Spans }
 import ./strip { Area, Areas, square_meter }
 import ./volumes { Breakdown, Volumes }
 
-// A reply begins with what the section shows by itself.
-pub data Report {
+// A section's reply begins with what the section shows by itself.
+pub data SectionFigures {
   names: List<Name>,  // of the layers, in the order of their areas
   crossings: List<Meters>,
   areas: List<Areas>,
 }
 
-pub fn Report.lines(self) -> Text {
+pub fn SectionFigures.lines(self) -> Text {
   var text = ""
   for offset in @crossings { text.add("CROSSING offset={meters_text(offset)}\n") }
   for i, areas in @areas {

@@ -44,7 +44,7 @@ pub fn Section.new(plan: Plan, chainage: Chainage, take ground: Profile) -> Sect
   claim result.chainage == chainage and result.ground == ground and result.follows(plan)
   claim result.reach == plan.design.reach_at(chainage)
 
-  sounded = spans.surveyed(ground, plan.gap_limit)
+  sounded = spans.sounded(ground, plan.gap_limit)
   reach = plan.design.reach_at(chainage) else {
     areas = plan.layers.all.map(_ => Areas {})
     covered = Spans.empty()

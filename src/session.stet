@@ -157,9 +157,9 @@ fn answer_section(edit survey: Survey, chainage: Chainage, take ground: Profile)
   require survey.stretch is none
   claim Survey.add_section.calls.size <= 1 and answer_next_part.calls.size <= 1
   claim if succeeds {
-    last Survey.add_section(_, chainage, ground) returned report
+    last Survey.add_section(_, chainage, ground) returned figures
       and last answer_next_part returned more
-      and result == report.lines() + more
+      and result == figures.lines() + more
   }
 
   survey.add_section(chainage, ground).lines() + answer_next_part(edit survey)

@@ -1,4 +1,5 @@
-// Which offsets across the shore a survey covers.
+// Sets of offsets across the shore. An offset is *sounded* where one section knows the height of
+// the ground, and a volume needs it to be sounded at both ends of the stretch.
 import ./profile { GapLimit, Meters, Offset, Point, Profile }
 
 pub data Span { from: Offset, to: Offset } where from < to
@@ -61,8 +62,7 @@ fn Spans.extend(edit self, span: Span) {
   }
 }
 
-// The offsets at which a section knows the height of the ground.
-pub fn surveyed(ground: Profile, limit: GapLimit) -> Spans {
+pub fn sounded(ground: Profile, limit: GapLimit) -> Spans {
   claim every x: Meters { covers(result.all, x) == is_sounded(ground.points, limit, x) }
 
   var spans = Spans {}

@@ -5,7 +5,7 @@
 import ./design { Part, Reach }
 import ./profile { Chainage, GapLimit, Meters, Profile }
 import ./refusal { Refusal }
-import ./report { Report, Subtotal, Summary, Totals, Unsurveyed }
+import ./report { SectionFigures, Subtotal, Summary, Totals, Unsurveyed }
 import ./section { Plan, Section, measure }
 import ./spans { Span, Spans, covers, is_in, is_sounded }
 import ./strip { Areas }
@@ -56,7 +56,7 @@ pub fn Survey.new(take plan: Plan) -> Survey {
   Survey { plan, ledgers, unsurveyed: List.filled(reach_count, i128(0)) }
 }
 
-pub fn Survey.add_section(edit self, chainage: Chainage, take ground: Profile) -> Report {
+pub fn Survey.add_section(edit self, chainage: Chainage, take ground: Profile) -> SectionFigures {
   require @stretch is none
 
   // A section is refused exactly when it isn't further along than the last, and changes nothing.
@@ -92,7 +92,7 @@ pub fn Survey.add_section(edit self, chainage: Chainage, take ground: Profile) -
 
   if @last is some(last) and chainage <= last.chainage { fail Refusal.chainage_order }
   section = Section(@plan, chainage, ground)
-  report = Report {
+  figures = SectionFigures {
     names: @plan.layers.names(),
     crossings: section.crossings,
     areas: section.areas,
@@ -101,7 +101,7 @@ pub fn Survey.add_section(edit self, chainage: Chainage, take ground: Profile) -
   parts_left = @plan.design.parts(@last?.chainage, chainage)
   start = replace(edit @last, section)
   @stretch = Stretch { start, parts_left, before: @ledgers.map(ledger => ledger.tally) }
-  report
+  figures
 }
 
 pub spec fn Survey.parts_left(self) -> List<Part> { @stretch?.parts_left else [] }

@@ -5,7 +5,7 @@ import ./strip { Areas, square_meter }
 // The sum of two areas times a length in millimeters, so that averaging needs no division.
 type ExactVolume = i128 where it >= 0
 
-const cubic_meter: i128 = 2 * square_meter * 1_000
+const exact_cubic_meter: i128 = 2 * square_meter * 1_000  // as an ExactVolume
 
 // One layer's running volumes. They're kept exact, and only rounded to be shown, so that rounding
 // can't build up from one section to the next.
@@ -13,9 +13,9 @@ pub type Tally { pub readonly add: ExactVolume = 0, pub readonly remove: ExactVo
 
 pub fn Tally.new() -> Tally { Tally {} }
 
-// Adds the stretch between two sections, by the average end area method. Returns how much the
-// rounded volumes grew, so that the stretches always add up to them.
-pub fn Tally.add_stretch(edit self, start: Areas, end: Areas, length: Meters) -> Volumes {
+// Adds one reach's part of a stretch, by the average end area method. Returns how much the rounded
+// volumes grew, so that the parts always add up to them.
+pub fn Tally.add_part(edit self, start: Areas, end: Areas, length: Meters) -> Volumes {
   require length > 0
 
   // Each kind of volume comes from its own areas alone, and neither ever falls.
@@ -41,13 +41,15 @@ pub fn Tally.since(self, earlier: Tally) -> Volumes {
 pub data Volumes { add: Int = 0, remove: Int = 0 }
 
 pub fn Tally.rounded(self) -> Volumes {
-  claim 2 * (result.add * cubic_meter - @add).abs() <= cubic_meter
-  claim 2 * (result.remove * cubic_meter - @remove).abs() <= cubic_meter
+  claim 2 * (result.add * exact_cubic_meter - @add).abs() <= exact_cubic_meter
+  claim 2 * (result.remove * exact_cubic_meter - @remove).abs() <= exact_cubic_meter
 
   Volumes { add: nearest_cubic_meter(@add), remove: nearest_cubic_meter(@remove) }
 }
 
-fn nearest_cubic_meter(volume: ExactVolume) -> Int { Int((volume + cubic_meter / 2) / cubic_meter) }
+fn nearest_cubic_meter(volume: ExactVolume) -> Int {
+  Int((volume + exact_cubic_meter / 2) / exact_cubic_meter)
+}
 
 // One layer's running volumes, and how many of their whole cubic meters each reach has.
 pub type Ledger { pub readonly tally: Tally, pub readonly by_reach: List<Volumes> }
@@ -67,7 +69,7 @@ pub fn Ledger.add_part(edit self, reach: Size, start: Areas, end: Areas, length:
   require reach < @by_reach.size and length > 0
   claim @has_grown_from(old self, reach, start, end, length)
 
-  growth = @tally.add_stretch(start, end, length)
+  growth = @tally.add_part(start, end, length)
   @by_reach[reach].add += growth.add
   @by_reach[reach].remove += growth.remove
 }
