@@ -2,7 +2,8 @@
 import net
 import tasks
 import server/scenarios { checkpoint, send_sigterm, wait, write_bytes }
-import ./model
+import ./model/draw
+import ./model/exchange
 
 fn with_server(scenario: fn()) {
   scenarios.run(main, settings: ["--listen", "127.0.0.1:8090"], scenario)
@@ -249,8 +250,8 @@ test "clients that survey at once each get their own volumes" with scenarios {
 test "random surveys that run at once each agree with the model" (seed: u64) with scenarios {
   with_server(() => {
     _ = simulate(only: [], () => tasks.map_index(3, i => {
-      site = model.Site { ..model.random_site(seed -% u64(i)), max_reaches: 6 * i }
-      model.check_random_survey(seed +% u64(i), site, line => send("client-{i}", "{line}\n"))
+      site = draw.Site { ..draw.random_site(seed -% u64(i)), max_reaches: 6 * i }
+      exchange.check_random_survey(seed +% u64(i), site, line => send("client-{i}", "{line}\n"))
     }))
   })
 }

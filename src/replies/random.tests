@@ -1,35 +1,37 @@
 // Random surveys and random lines, whose replies are checked by the model or against each other.
 import random
-import /src/model
+import /src/model/check
+import /src/model/draw
+import /src/model/exchange
 import ./client { Client }
 
 test "random surveys agree with the model, and their volumes add up" (seed: u64) {
   var client = Client()
-  model.check_random_survey(seed, model.small_site, line => client.send(line))
+  exchange.check_random_survey(seed, draw.small_site, line => client.send(line))
 }
 
 test "so do random surveys on sites of every size" (seed: u64, site_seed: u64) {
   var client = Client()
-  site = model.random_site(site_seed)
-  model.check_random_survey(seed, site, line => client.send(line))
+  site = draw.random_site(site_seed)
+  exchange.check_random_survey(seed, site, line => client.send(line))
 }
 
 test "so do random surveys with many holes and crossings in a section" (seed: u64) {
   var client = Client()
-  site = model.Site { ..model.small_site, max_points: 60 }
-  model.check_random_survey(seed, site, line => client.send(line))
+  site = draw.Site { ..draw.small_site, max_points: 60 }
+  exchange.check_random_survey(seed, site, line => client.send(line))
 }
 
 test "so do random surveys whose design changes along the shore" (seed: u64) {
   var client = Client()
-  site = model.Site { ..model.small_site, max_reaches: each(4, 12) }
-  model.check_random_survey(seed, site, line => client.send(line))
+  site = draw.Site { ..draw.small_site, max_reaches: each(4, 12) }
+  exchange.check_random_survey(seed, site, line => client.send(line))
 }
 
 test "so do those on sites of every size" (seed: u64, site_seed: u64) {
   var client = Client()
-  site = model.Site { ..model.random_site(site_seed), max_reaches: 8 }
-  model.check_random_survey(seed, site, line => client.send(line))
+  site = draw.Site { ..draw.random_site(site_seed), max_reaches: 8 }
+  exchange.check_random_survey(seed, site, line => client.send(line))
 }
 
 fn volume_lines(survey: [Text]) -> List<Text> {
@@ -46,8 +48,8 @@ fn volume_lines(survey: [Text]) -> List<Text> {
 }
 
 test "splitting a reach in two changes no LAYER or TOTAL line" (seed: u64, site_seed: u64) {
-  site = model.Site { ..each(model.small_site, model.random_site(site_seed)), max_reaches: 6 }
-  (whole, split) = model.random_split(seed, site)
+  site = draw.Site { ..each(draw.small_site, draw.random_site(site_seed)), max_reaches: 6 }
+  (whole, split) = draw.random_split(seed, site)
   expect split.size == whole.size + 1
   expect volume_lines(split) == volume_lines(whole)
 }
@@ -84,7 +86,7 @@ test "refused lines are counted, and change nothing else, in any order of lines"
   var spared = Client()  // This one is only sent the lines that are accepted.
   for _ in 0..60 {
     line = random_line(edit rng)
-    reply = model.check_refused_count(edit refused, line, client.send(line))
+    reply = check.refused_count(edit refused, line, client.send(line))
     if not reply.starts_with("ERR ") { expect reply == spared.send(line) }
   }
 }
