@@ -5,35 +5,12 @@ import /src/model/draw
 import /src/model/exchange
 import ./client { Client }
 
-test "random surveys agree with the model, and their volumes add up" (seed: u64) {
+fn check_survey(seed: u64, site: draw.Site) {
   var client = Client()
-  exchange.check_random_survey(seed, draw.small_site, line => client.send(line))
-}
-
-test "so do random surveys on sites of every size" (seed: u64, site_seed: u64) {
-  var client = Client()
-  site = draw.random_site(site_seed)
   exchange.check_random_survey(seed, site, line => client.send(line))
 }
 
-test "so do random surveys with many holes and crossings in a section" (seed: u64) {
-  var client = Client()
-  site = draw.Site { ..draw.small_site, max_points: 60 }
-  exchange.check_random_survey(seed, site, line => client.send(line))
-}
-
-test "so do random surveys whose design changes along the shore" (seed: u64) {
-  var client = Client()
-  site = draw.Site { ..draw.small_site, max_reaches: each(4, 12) }
-  exchange.check_random_survey(seed, site, line => client.send(line))
-}
-
-test "so do those on sites of every size" (seed: u64, site_seed: u64) {
-  var client = Client()
-  site = draw.Site { ..draw.random_site(site_seed), max_reaches: 8 }
-  exchange.check_random_survey(seed, site, line => client.send(line))
-}
-
+// Sends a survey, and returns its replies' LAYER and TOTAL lines.
 fn volume_lines(survey: [Text]) -> List<Text> {
   var client = Client(), found = List<Text>()
   for line in survey {
@@ -45,13 +22,6 @@ fn volume_lines(survey: [Text]) -> List<Text> {
   }
 
   found
-}
-
-test "splitting a reach in two changes no LAYER or TOTAL line" (seed: u64, site_seed: u64) {
-  site = draw.Site { ..each(draw.small_site, draw.random_site(site_seed)), max_reaches: 6 }
-  (whole, split) = draw.random_split(seed, site)
-  expect split.size == whole.size + 1
-  expect volume_lines(split) == volume_lines(whole)
 }
 
 // Each command's name with arguments that it takes, though not at every point in a survey.
@@ -79,6 +49,40 @@ fn random_line(edit rng: random.Rng) -> Text {
   } else {
     indent + name + spaces[rng.below(3)] + arguments
   }
+}
+
+test "random surveys agree with the model on a small site, and their volumes add up" (seed: u64) {
+  check_survey(seed, draw.small_site)
+}
+
+test "random surveys agree with the model on sites of every size" (seed: u64, site_seed: u64) {
+  site = draw.random_site(site_seed)
+  check_survey(seed, site)
+}
+
+test "random surveys with many holes and crossings agree with the model" (seed: u64) {
+  site = draw.Site { ..draw.small_site, max_points: 60 }
+  check_survey(seed, site)
+}
+
+test "random surveys with reaches agree with the model" (seed: u64) {
+  site = draw.Site { ..draw.small_site, max_reaches: each(4, 12) }
+  check_survey(seed, site)
+}
+
+test "random surveys with reaches agree with the model on sites of every size" (
+  seed: u64,
+  site_seed: u64,
+) {
+  site = draw.Site { ..draw.random_site(site_seed), max_reaches: 8 }
+  check_survey(seed, site)
+}
+
+test "splitting a reach in two changes no LAYER or TOTAL line" (seed: u64, site_seed: u64) {
+  site = draw.Site { ..each(draw.small_site, draw.random_site(site_seed)), max_reaches: 6 }
+  (whole, split) = draw.random_split(seed, site)
+  expect split.size == whole.size + 1
+  expect volume_lines(split) == volume_lines(whole)
 }
 
 test "refused lines are counted, and change nothing else, in any order of lines" (seed: u64) {
