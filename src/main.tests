@@ -1,4 +1,5 @@
-// These tests run the real main on a simulated network and clock.
+// These tests run the real main on a simulated network and clock. They're about connections, timing
+// and shutdown, and the tests of what a reply says are in replies/.
 import net
 import tasks
 import server/scenarios { checkpoint, send_sigterm, wait, write_bytes }
@@ -37,21 +38,46 @@ fn send_last(connection: Str, text: Str) -> Text {
   reply.bytes().utf8_lossy()
 }
 
-test "each connection sets its own design, once" with scenarios {
+// A scene's named connections read whenever they write, so a client that doesn't needs a socket.
+fn connect() -> net.Conn { net.connect("127.0.0.1", 8090) }
+
+fn upload(socket: net.Conn, text: Str) { expect Net.write(socket, text) is :sent }
+
+// Returns what arrives until the server falls silent or closes the connection.
+fn download(socket: net.Conn) -> Text {
+  var bytes = List<u8>()
+  while tasks.limit_waits(1s, () => Net.read(socket, edit bytes, 1 << 20)) is :ok(_) {}
+  bytes.utf8_lossy()
+}
+
+// Reading lines and sending replies
+
+test "a section counts once its line has ended, and a refused one is passed over" with scenarios {
   with_server(() => {
-    expect send("a", "DESIGN 0,4\n").starts_with("ERR no_width ")
-    expect send("a", "\r\nDESIGN 0,4 10,4\r\n") == "OK\n"
-    expect send("a", "DESIGN 0,5 10,5\n").starts_with("ERR already_set ")
-    expect send_last("b", "DESIGN 0,5 10,5\nEND\n") == "OK\nOK\n"
+    _ = send("a", "DESIGN 0,0 10,0\nLAYERS sand\nGAP 50\nSECTION 0 0,-12 10,-12\n")
+    expect send("a", "SECTION 10 0,-12 10,deep\n").starts_with("ERR bad_number ")
+    expect send("a", "SECTION 20 0,-12 10,-1") == ""
+    expect send("a", "2\n").contains("\nTOTAL add=2400 remove=0 ")
   })
 }
 
-test "an unknown command or an overlong line closes the connection" with scenarios {
+test "a reply that spans two reaches is sent whole before the next" with scenarios {
   with_server(() => {
-    expect send_last("a", "HELLO\nDESIGN 0,4 10,4\n")
-      == "ERR unknown_command the commands are DESIGN, REACH, LAYERS, GAP, SECTION, SUMMARY, ORDER and END\n"
-    expect send_last("b", "DESIGN" + " 0,0".repeat(140_000))
-      == "ERR line_too_long a line has at most 524288 bytes\n"
+    _ = send("a", "LAYERS sand 0 topping\nGAP 50\nREACH bank 0 30 0,2 10,2\n")
+    _ = send("a", "REACH quay 30 100 0,4 20,4\nSECTION 10 0,-2 20,-2\n")
+    expect send_last("a", "SECTION 50 0,-4 20,-4\nSUMMARY\nEND\n").lines()[4..] == [
+      "TOTAL add=3800 remove=0 running_add=3800 running_remove=0 running_unsurveyed=100",
+      "OK",
+      "VOLUME bank sand add=600 remove=0",
+      "VOLUME bank topping add=400 remove=0",
+      "SUBTOTAL bank add=1000 remove=0 unsurveyed=100",
+      "VOLUME quay sand add=1200 remove=0",
+      "VOLUME quay topping add=1600 remove=0",
+      "SUBTOTAL quay add=2800 remove=0 unsurveyed=1000",
+      "SITE add=3800 remove=0 unsurveyed=1100",
+      "OK",
+      "OK",
+    ]
   })
 }
 
@@ -65,12 +91,108 @@ test "a line may have 512 KiB before its line ending, and no more" with scenario
   })
 }
 
+test "an unknown command or an overlong line closes the connection" with scenarios {
+  with_server(() => {
+    expect send_last("a", "HELLO\nDESIGN 0,4 10,4\n")
+      == "ERR unknown_command the commands are DESIGN, REACH, LAYERS, GAP, SECTION, SUMMARY, ORDER and END\n"
+    expect send_last("b", "DESIGN" + " 0,0".repeat(140_000))
+      == "ERR line_too_long a line has at most 524288 bytes\n"
+  })
+}
+
 test "a byte-order mark makes a command unknown, and closes the connection" with scenarios {
   with_server(() => {
     reply = send_last("a", "\u{FEFF}GAP 50\nGAP 50\n")
     expect reply.starts_with("ERR unknown_command ") and reply.lines().size == 1
   })
 }
+
+test "a browser's request gets no reply" with scenarios {
+  with_server(() => {
+    expect send_last("a", "POST / HTTP/1.1\r\nHost: a\r\n\r\nGAP 5\n") == ""
+  })
+}
+
+// Several clients
+
+test "each connection sets its own design, once" with scenarios {
+  with_server(() => {
+    expect send("a", "DESIGN 0,4\n").starts_with("ERR no_width ")
+    expect send("a", "\r\nDESIGN 0,4 10,4\r\n") == "OK\n"
+    expect send("a", "DESIGN 0,5 10,5\n").starts_with("ERR already_set ")
+    expect send_last("b", "DESIGN 0,5 10,5\nEND\n") == "OK\nOK\n"
+  })
+}
+
+test "only a connection's own plan and sections are counted as refused" with scenarios {
+  lines: List<(Text, Text?)> = [
+    ("SUMMARY", "no_plan"),
+    ("SECTION 0 0,0 10,0", "no_plan"),
+    ("DESIGN 0,1 10,1", none),
+    ("DESIGN 0,2 10,2", "already_set"),
+    ("LAYERS sand", none),
+    ("GAP", "bad_arguments"),
+    ("GAP 50", none),
+    ("SECTION 0 0,0 10,0", none),
+    ("SECTION 0 0,0 10,0", "chainage_order"),
+    ("SECTION 10 0,0 10,0", none),
+    ("ORDER 10%", "bad_number"),
+    ("END now", "bad_arguments"),
+  ]
+  with_server(() => {
+    for (line, refusal) in lines {
+      reply = send("a", "{line}\n")
+      if refusal is some(code) {
+        expect reply.starts_with("ERR {code} ")
+      } else {
+        expect reply.ends_with("OK\n") and reply == send("b", "{line}\n")
+      }
+    }
+
+    site = "\nSITE add=100 remove=0 unsurveyed=0\n"
+    for _ in 0..2 {
+      expect send("a", "SUMMARY\n").ends_with("{site}REFUSED lines=4\nOK\n")
+    }
+
+    expect send("b", "SUMMARY\n").ends_with("{site}OK\n")
+  })
+}
+
+test "clients that survey at once each get their own volumes" with scenarios {
+  with_server(() => {
+    replies = simulate(only: [], () => tasks.map_index(3, i => {
+      _ = send("client-{i}", "DESIGN 0,{i} 10,{i}\nLAYERS sand\nGAP 10\nSECTION 0 0,0 10,0\n")
+      send("client-{i}", "SECTION 10 0,0 10,0\n")
+    }))
+
+    for i, reply in replies { expect reply.contains("\nTOTAL add={100 * i} remove=0 ") }
+  })
+}
+
+test "random surveys that run at once each agree with the model" (seed: u64) with scenarios {
+  with_server(() => {
+    _ = simulate(only: [], () => tasks.map_index(3, i => {
+      site = draw.Site { ..draw.random_site(seed -% u64(i)), max_reaches: 6 * i }
+      exchange.check_random_survey(seed +% u64(i), site, line => send("client-{i}", "{line}\n"))
+    }))
+  })
+}
+
+test "a place is only a client's own once its first line has arrived" with scenarios {
+  start = each("", "GAP 5")
+  with_one_place(() => {
+    expect send("a", start) == ""
+    wait(7s)
+    expect send("b", "GAP 50\n") == "OK\n"
+    expect send_last("a", "").starts_with("ERR busy ")
+
+    wait(59m)
+    expect send_last("c", "GAP 50\n").starts_with("ERR busy ")
+    expect send("b", "LAYERS sand\n") == "OK\n"
+  })
+}
+
+// Slow clients
 
 test "a client may be silent for up to an hour" with scenarios {
   with_server(() => {
@@ -114,20 +236,6 @@ test "a line that never ends times out an hour after its first byte" with scenar
   })
 }
 
-test "a place is only a client's own once its first line has arrived" with scenarios {
-  start = each("", "GAP 5")
-  with_one_place(() => {
-    expect send("a", start) == ""
-    wait(7s)
-    expect send("b", "GAP 50\n") == "OK\n"
-    expect send_last("a", "").starts_with("ERR busy ")
-
-    wait(59m)
-    expect send_last("c", "GAP 50\n").starts_with("ERR busy ")
-    expect send("b", "LAYERS sand\n") == "OK\n"
-  })
-}
-
 type BlockSize = Int where 1 <= it <= 24
 type Minutes = Int where 0 <= it <= 59
 
@@ -157,18 +265,6 @@ test "blocks may end anywhere, if each line takes under an hour" (blocks: [Block
     wait(5s)
     expect "OK\n{replies}" == send_last("prompt", "GAP 50\n{survey}END\n")
   })
-}
-
-// A scene's named connections read whenever they write, so a client that doesn't needs a socket.
-fn connect() -> net.Conn { net.connect("127.0.0.1", 8090) }
-
-fn upload(socket: net.Conn, text: Str) { expect Net.write(socket, text) is :sent }
-
-// Returns what arrives until the server falls silent or closes the connection.
-fn download(socket: net.Conn) -> Text {
-  var bytes = List<u8>()
-  while tasks.limit_waits(1s, () => Net.read(socket, edit bytes, 1 << 20)) is :ok(_) {}
-  bytes.utf8_lossy()
 }
 
 test "an upload may take minutes before its replies are read" with scenarios {
@@ -225,6 +321,8 @@ test "a client may send and read at any pace within the limits" (turns: [Turn; 3
   })
 }
 
+// Shutdown
+
 test "a shutdown tells an idle client, and doesn't wait for it" with scenarios {
   with_server(() => {
     expect send("a", "DESIGN 0,4 10,4\n") == "OK\n"
@@ -233,173 +331,5 @@ test "a shutdown tells an idle client, and doesn't wait for it" with scenarios {
     expect since.exit_codes() == [0]
     expect checkpoint().at - since.at < 1000
     expect send_last("a", "").starts_with("ERR shutting_down ")
-  })
-}
-
-test "clients that survey at once each get their own volumes" with scenarios {
-  with_server(() => {
-    replies = simulate(only: [], () => tasks.map_index(3, i => {
-      _ = send("client-{i}", "DESIGN 0,{i} 10,{i}\nLAYERS sand\nGAP 10\nSECTION 0 0,0 10,0\n")
-      send("client-{i}", "SECTION 10 0,0 10,0\n")
-    }))
-
-    for i, reply in replies { expect reply.contains("\nTOTAL add={100 * i} remove=0 ") }
-  })
-}
-
-test "random surveys that run at once each agree with the model" (seed: u64) with scenarios {
-  with_server(() => {
-    _ = simulate(only: [], () => tasks.map_index(3, i => {
-      site = draw.Site { ..draw.random_site(seed -% u64(i)), max_reaches: 6 * i }
-      exchange.check_random_survey(seed +% u64(i), site, line => send("client-{i}", "{line}\n"))
-    }))
-  })
-}
-
-test "a section counts once its line has ended, and a refused one is passed over" with scenarios {
-  with_server(() => {
-    _ = send("a", "DESIGN 0,0 10,0\nLAYERS sand\nGAP 50\nSECTION 0 0,-12 10,-12\n")
-    expect send("a", "SECTION 10 0,-12 10,deep\n").starts_with("ERR bad_number ")
-    expect send("a", "SECTION 20 0,-12 10,-1") == ""
-    expect send("a", "2\n").contains("\nTOTAL add=2400 remove=0 ")
-  })
-}
-
-test "a browser's request gets no reply" with scenarios {
-  with_server(() => {
-    expect send_last("a", "POST / HTTP/1.1\r\nHost: a\r\n\r\nGAP 5\n") == ""
-  })
-}
-
-test "the survey in README.md gets the replies that it shows" with scenarios {
-  with_server(() => {
-    _ = send("a", "DESIGN 0,4 60,4 100,-6\nLAYERS sand 0 topping\nGAP 50\n")
-    _ = send("a", "SECTION 0 0,-2 50,-4 100,-4\n")
-    expect send("a", "SECTION 25 0,-3 50,-5 100,-2\n").lines() == [
-      "CROSSING offset=87.097",
-      "AREA sand add=328.806 remove=25.806",
-      "AREA topping add=272 remove=0",
-      "LAYER sand add=7685 remove=423 running_add=7685 running_remove=423",
-      "LAYER topping add=6800 remove=0 running_add=6800 running_remove=0",
-      "TOTAL add=14485 remove=423 running_add=14485 running_remove=423 running_unsurveyed=0",
-      "OK",
-    ]
-    expect send("a", "SECTION 100 0,-3 50,-5 100,-7\n").lines().last_items(5) == [
-      "UNSURVEYED chainage=25..100 offset=0..100",
-      "LAYER sand add=0 remove=0 running_add=7685 running_remove=423",
-      "LAYER topping add=0 remove=0 running_add=6800 running_remove=0",
-      "TOTAL add=0 remove=0 running_add=14485 running_remove=423 running_unsurveyed=7500",
-      "OK",
-    ]
-    expect send_last("a", "END\n") == "OK\n"
-  })
-}
-
-test "so do its reaches, and a reply that spans them is whole before the next" with scenarios {
-  with_server(() => {
-    _ = send("a", "LAYERS sand 0 topping\nGAP 50\nREACH bank 0 30 0,2 10,2\n")
-    _ = send("a", "REACH quay 30 100 0,4 20,4\nSECTION 10 0,-2 20,-2\n")
-    expect send_last("a", "SECTION 50 0,-4 20,-4\nSUMMARY\nEND\n").lines()[4..] == [
-      "TOTAL add=3800 remove=0 running_add=3800 running_remove=0 running_unsurveyed=100",
-      "OK",
-      "VOLUME bank sand add=600 remove=0",
-      "VOLUME bank topping add=400 remove=0",
-      "SUBTOTAL bank add=1000 remove=0 unsurveyed=100",
-      "VOLUME quay sand add=1200 remove=0",
-      "VOLUME quay topping add=1600 remove=0",
-      "SUBTOTAL quay add=2800 remove=0 unsurveyed=1000",
-      "SITE add=3800 remove=0 unsurveyed=1100",
-      "OK",
-      "OK",
-    ]
-  })
-}
-
-test "a refused order says why, and leaves the connection open" with scenarios {
-  with_server(() => {
-    expect send("a", "ORDER 10\n")
-      == "ERR no_plan send DESIGN or REACH, LAYERS and GAP before SECTION, SUMMARY or ORDER\n"
-    expect send("a", "ORDER 101\n").starts_with("ERR out_of_range ")
-    _ = send("a", "LAYERS sand 0 topping\nGAP 50\n")
-    _ = send("a", "REACH bank 0 30 0,2 10,2\nREACH quay 30 100 0,4 20,4\n")
-    expect send("a", "ORDER\n").starts_with("ERR bad_arguments ")
-    expect send("a", "ORDER 10 20\n").starts_with("ERR bad_arguments ")
-    expect send("a", "ORDER 10%\n")
-      == "ERR bad_number a number has at most three decimal places, and no unit or % sign\n"
-    expect send("a", "ORDER 1.0005\n").starts_with("ERR bad_number ")
-    expect send("a", "ORDER -1\n").starts_with("ERR out_of_range ")
-    expect send("a", "ORDER 100.001\n").starts_with("ERR out_of_range ")
-    expect send("a", "SUMMARY 10\n").starts_with("ERR bad_arguments ")
-    expect send("a", "ORDER 10\n").ends_with(" order=0\nOK\n")
-  })
-}
-
-fn survey_with(middle: Str) -> Text {
-  "DESIGN 0,0 10,0\nLAYERS sand\nGAP 50\nSECTION 0 0,-1 10,-1\n{middle}\nSECTION 50 0,-1 10,-1\n"
-}
-
-test "an order says that a section was refused, and keeps its figures" with scenarios {
-  with_server(() => {
-    replies = send("a", survey_with("SECTION 25 0,-10.0001 10,-10"))
-    expect replies.contains("\nOK\nERR bad_number ") and not replies.contains("REFUSED")
-    expect replies.ends_with(
-      "\nTOTAL add=500 remove=0 running_add=500 running_remove=0 running_unsurveyed=0\nOK\n"
-    )
-    expect send("a", "ORDER 10\n").lines() == [
-      "VOLUME design sand add=500 remove=0 order=550",
-      "SUBTOTAL design add=500 remove=0 unsurveyed=0 order=550",
-      "SITE add=500 remove=0 unsurveyed=0 order=550",
-      "REFUSED lines=1",
-      "OK",
-    ]
-
-    _ = send("b", survey_with("SECTION 25 0,-10 10,-10"))
-    expect send("b", "ORDER 10\n")
-      .ends_with("\nSITE add=2750 remove=0 unsurveyed=0 order=3025\nOK\n")
-  })
-}
-
-test "a summary says that a reach was refused, even if it was then corrected" with scenarios {
-  plan = "LAYERS sand\nGAP 50\nREACH a 0 10 0,0 10,0\nREACH b 9.999 50 0,0 10,0\n"
-  rest = "SECTION 0 0,-1 10,-1\nSECTION 50 0,-1 10,-1\nSUMMARY\n"
-  with_server(() => {
-    expect send("a", plan).starts_with("OK\nOK\nOK\nERR reach_order ")
-    expect send("a", rest).ends_with("\nSITE add=100 remove=0 unsurveyed=0\nREFUSED lines=1\nOK\n")
-    expect send("b", "{plan}REACH b 10 50 0,0 10,0\n{rest}")
-      .ends_with("\nSITE add=500 remove=0 unsurveyed=0\nREFUSED lines=1\nOK\n")
-  })
-}
-
-test "only a connection's own plan and sections are counted as refused" with scenarios {
-  lines: List<(Text, Text?)> = [
-    ("SUMMARY", "no_plan"),
-    ("SECTION 0 0,0 10,0", "no_plan"),
-    ("DESIGN 0,1 10,1", none),
-    ("DESIGN 0,2 10,2", "already_set"),
-    ("LAYERS sand", none),
-    ("GAP", "bad_arguments"),
-    ("GAP 50", none),
-    ("SECTION 0 0,0 10,0", none),
-    ("SECTION 0 0,0 10,0", "chainage_order"),
-    ("SECTION 10 0,0 10,0", none),
-    ("ORDER 10%", "bad_number"),
-    ("END now", "bad_arguments"),
-  ]
-  with_server(() => {
-    for (line, refusal) in lines {
-      reply = send("a", "{line}\n")
-      if refusal is some(code) {
-        expect reply.starts_with("ERR {code} ")
-      } else {
-        expect reply.ends_with("OK\n") and reply == send("b", "{line}\n")
-      }
-    }
-
-    site = "\nSITE add=100 remove=0 unsurveyed=0\n"
-    for _ in 0..2 {
-      expect send("a", "SUMMARY\n").ends_with("{site}REFUSED lines=4\nOK\n")
-    }
-
-    expect send("b", "SUMMARY\n").ends_with("{site}OK\n")
   })
 }
