@@ -283,12 +283,10 @@ test "an upload may take minutes before its replies are read" with scenarios {
 }
 
 type SectionCount = Int where 0 <= it <= 60
-type Pause = Int where 0 <= it <= 58
+type Seconds = Int where 0 <= it <= 59 * 60
 
-// A client perhaps reads, sends some sections at once and one slowly, and then falls silent.
-data Turn { sections: SectionCount, line_seconds: Pause, silent_minutes: Pause, reads: Bool }
-
-fn Turn.duration(self) -> Duration { 1s * @line_seconds + 1m * @silent_minutes }
+// A client perhaps reads, sends some sections at once, pauses inside one more, and falls silent.
+data Turn { reads: Bool, sections: SectionCount, line_pause: Seconds, silence: Minutes }
 
 test "a client may send and read at any pace within the limits" (turns: [Turn; 3]) with scenarios {
   // With this many layers, 30 replies are more than the sockets hold.
@@ -299,19 +297,22 @@ test "a client may send and read at any pace within the limits" (turns: [Turn; 3
     upload(socket, plan)
     var sent = copy plan, replies = "", unread_for = 0s
     for i, turn in turns {
-      // Replies mustn't be left unread for an hour.
-      if turn.reads or unread_for + turn.duration() >= 1h {
-        replies.add(download(socket))
-        unread_for = 0s
+      lines = List.filled_by(turn.sections + 1, k => "SECTION {61 * i + k} 0,0 10,{k}\n").join("")
+      cut = lines.size - 3
+      steps = [(lines[..cut], 1s * turn.line_pause), (lines[cut..], 1m * turn.silence)]
+      for step, (text, pause) in steps {
+        // Replies mustn't be left unread for an hour.
+        if (turn.reads and step == 0) or unread_for + pause >= 1h {
+          replies.add(download(socket))
+          unread_for = 0s
+        }
+
+        upload(socket, text)
+        wait(pause, jumps: 2)
+        unread_for += pause
       }
 
-      lines = List.filled_by(turn.sections + 1, k => "SECTION {61 * i + k} 0,0 10,{k}\n").join("")
-      upload(socket, lines[..lines.size - 3])
-      wait(1s * turn.line_seconds, jumps: 2)
-      upload(socket, lines[lines.size - 3..])
-      wait(1m * turn.silent_minutes, jumps: 2)
       sent.add(lines)
-      unread_for += turn.duration()
     }
 
     upload(socket, "END\n")
