@@ -16,6 +16,10 @@ import ./survey { Survey }
 // The parts of a plan, which may arrive in any order.
 data Draft { design: Design? = none, layers: Layers? = none, gap_limit: GapLimit? = none }
 
+fn Draft.plan(self) -> Plan? {
+  Plan { design: try @design, layers: try @layers, gap_limit: try @gap_limit }
+}
+
 // A survey with no sections yet, which needs the whole plan.
 fn Draft.new_survey(self) -> Survey {
   claim fails == (@design is none or @layers is none or @gap_limit is none)
@@ -26,9 +30,7 @@ fn Draft.new_survey(self) -> Survey {
       and @gap_limit == result.plan.gap_limit
   }
 
-  (some(design), some(layers), some(gap_limit)) =
-    (@design, @layers, @gap_limit) else fail Refusal.no_plan
-  Survey(Plan { design, layers, gap_limit })
+  Survey(@plan() else fail Refusal.no_plan)
 }
 
 // The plan is a draft until the first section, since more reaches may come.
