@@ -11,7 +11,7 @@ import ./spans { Span, Spans, covers, is_in, is_sounded }
 import ./strip { Areas }
 import ./volumes { Breakdown, Ledger, Tally }
 
-// The shore up to a survey's last section, while it's being measured one part at a time.
+// The shore between a survey's last two sections, while it's being measured one part at a time.
 pub data Stretch {
   start: Section?,         // the section before, which the first section doesn't have
   parts_left: List<Part>,  // in order along the shore
